@@ -1,0 +1,3 @@
+module thumbcrop
+
+go 1.22

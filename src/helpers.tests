@@ -1,0 +1,8 @@
+// Short ways to write values in tests.
+import ./geometry { Dimensions, Offset, Rect, Side }
+
+pub fn size(width: Side, height: Side) -> Dimensions { Dimensions { width, height } }
+
+pub fn rect(x: Offset, y: Offset, width: Side, height: Side) -> Rect {
+  Rect { x, y, width, height }
+}
