@@ -8,3 +8,22 @@ pub type Offset = Int where 0 <= it < max_side
 
 pub data Dimensions { width: Side, height: Side }
 pub data Rect { x: Offset, y: Offset, width: Side, height: Side }
+
+pub fn Dimensions.swapped(self) -> Dimensions { Dimensions { width: @height, height: @width } }
+
+pub fn Dimensions.holds(self, rect: Rect) -> Bool {
+  // A rectangle is held if both its first pixel and its last one are.
+  claim result
+    == (@has_pixel(rect.x, rect.y)
+      and @has_pixel(rect.x + rect.width - 1, rect.y + rect.height - 1))
+
+  rect.x + rect.width <= @width and rect.y + rect.height <= @height
+}
+
+pub spec fn Dimensions.has_pixel(self, x: Int, y: Int) -> Bool {
+  0 <= x < @width and 0 <= y < @height
+}
+
+pub spec fn Rect.has_pixel(self, x: Int, y: Int) -> Bool {
+  @x <= x < @x + @width and @y <= y < @y + @height
+}
