@@ -1,8 +1,13 @@
 // Short ways to write values in tests.
 import ./geometry { Dimensions, Offset, Rect, Side }
+import ./picture { Orientation, Picture }
 
 pub fn size(width: Side, height: Side) -> Dimensions { Dimensions { width, height } }
 
 pub fn rect(x: Offset, y: Offset, width: Side, height: Side) -> Rect {
   Rect { x, y, width, height }
+}
+
+pub fn picture(stored: Dimensions, orientation: Orientation, mark: Rect) -> Picture {
+  Picture { stored, orientation, mark }
 }
