@@ -20,10 +20,16 @@ pub fn Dimensions.holds(self, rect: Rect) -> Bool {
   rect.x + rect.width <= @width and rect.y + rect.height <= @height
 }
 
+pub fn Rect.dimensions(self) -> Dimensions { Dimensions { width: @width, height: @height } }
+
 pub spec fn Dimensions.has_pixel(self, x: Int, y: Int) -> Bool {
   0 <= x < @width and 0 <= y < @height
 }
 
 pub spec fn Rect.has_pixel(self, x: Int, y: Int) -> Bool {
   @x <= x < @x + @width and @y <= y < @y + @height
+}
+
+pub spec fn Rect.contains(self, other: Rect) -> Bool {
+  @has_pixel(other.x, other.y) and @has_pixel(other.x + other.width - 1, other.y + other.height - 1)
 }

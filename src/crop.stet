@@ -1,0 +1,69 @@
+// The new cropping. It picks a window on the upright picture, and maps that to stored pixels.
+
+import ./geometry { Dimensions, Offset, Rect, Side }
+import ./picture { Picture }
+import ./scale
+
+// Returns the stored pixels to cut out for a thumbnail of this size.
+pub fn choose(picture: Picture, size: Dimensions) -> Rect {
+  // The crop is inside the picture, and isn't empty.
+  claim picture.stored.holds(result) and result.width >= 1 and result.height >= 1
+
+  // Once it's upright, it's as large as it can be, and has the thumbnail's shape.
+  claim scale.spans_in_shape(
+    if picture.orientation <= 4 { result.dimensions() } else { result.dimensions().swapped() },
+    size,
+    picture.upright(),
+  )
+
+  // Every marked pixel is shown, if any crop of that shape has room for them all.
+  claim if scale.has_room_for(picture.mark.dimensions(), size, picture.upright()) {
+    every x: Int, y: Int {
+      if picture.mark.has_pixel(x, y) { picture.shows(result, x, y) }
+    }
+  }
+
+  upright = picture.upright()
+  mark = picture.mark
+  window = scale.fit(size, upright)
+  picture.to_stored(Rect {
+    x: centered_start(mark.x, mark.width, window.width, upright.width),
+    y: centered_start(mark.y, mark.height, window.height, upright.height),
+    width: window.width,
+    height: window.height,
+  })
+}
+
+// Returns where a window starts along one axis, to be as near the mark's center as the picture
+// allows.
+fn centered_start(mark_start: Offset, mark: Side, window: Side, picture: Side) -> Offset {
+  require mark_start + mark <= picture, window <= picture
+
+  claim result + window <= picture
+
+  // The shorter of the two lies within the longer.
+  claim if mark <= window {
+    result <= mark_start and mark_start + mark <= result + window
+  }
+
+  claim if window <= mark {
+    mark_start <= result and result + window <= mark_start + mark
+  }
+
+  (mark_start + (mark - window).floor_div(2)).clamp(0, picture - window)
+}
+
+// The spec's rule in its own words, with no arithmetic about room.
+pub proof fn no_other_crop_is_needed_to_hold_the_mark(
+  picture: Picture,
+  size: Dimensions,
+  other: Rect,
+  x: Int,
+  y: Int,
+) {
+  require picture.upright().holds(other)
+  require other.width * size.height == other.height * size.width
+  require other.contains(picture.mark)
+
+  claim if picture.mark.has_pixel(x, y) { picture.shows(choose(picture, size), x, y) }
+}
