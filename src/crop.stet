@@ -1,6 +1,7 @@
 // The new cropping. It picks a window on the upright picture, and maps that to stored pixels.
 
 import ./geometry { Dimensions, Offset, Rect, Side }
+import ./loss
 import ./picture { Picture }
 import ./scale
 
@@ -66,4 +67,24 @@ pub proof fn no_other_crop_is_needed_to_hold_the_mark(
   require other.contains(picture.mark)
 
   claim if picture.mark.has_pixel(x, y) { picture.shows(choose(picture, size), x, y) }
+}
+
+// Even if the mark can't be kept whole, no crop of the same size or smaller keeps more of it.
+pub proof fn no_other_crop_loses_less(picture: Picture, size: Dimensions, other: Rect) {
+  spec chosen = choose(picture, size)
+  claim if other.width <= chosen.width and other.height <= chosen.height {
+    loss.of(picture, chosen).lost <= loss.of(picture, other).lost
+  }
+
+  // The chosen crop keeps as many of the mark's columns as it has room for, and as many rows.
+  spec mark = picture.to_stored(picture.mark)
+  spec columns = min(mark.width, chosen.width)
+  spec rows = min(mark.height, chosen.height)
+  prove mark.intersection(chosen) is some(kept) and kept.width == columns and kept.height == rows
+  if other.width <= chosen.width and other.height <= chosen.height {
+    if mark.intersection(other) is some(kept) {
+      mul_monotonic(kept.width, columns, kept.height)
+      mul_monotonic(kept.height, rows, columns)
+    }
+  }
 }

@@ -22,6 +22,22 @@ pub fn Dimensions.holds(self, rect: Rect) -> Bool {
 
 pub fn Rect.dimensions(self) -> Dimensions { Dimensions { width: @width, height: @height } }
 
+pub fn Rect.area(self) -> Int { @width * @height }
+
+// Returns the pixels that are in both, or none if there aren't any.
+pub fn Rect.intersection(self, other: Rect) -> Rect? {
+  claim every x: Int, y: Int {
+    (result is some(both) and both.has_pixel(x, y)) == (@has_pixel(x, y) and other.has_pixel(x, y))
+  }
+
+  left = max(@x, other.x)
+  top = max(@y, other.y)
+  right = min(@x + @width, other.x + other.width)
+  bottom = min(@y + @height, other.y + other.height)
+  if right <= left or bottom <= top { return none }
+  Rect { x: left, y: top, width: right - left, height: bottom - top }
+}
+
 pub spec fn Dimensions.has_pixel(self, x: Int, y: Int) -> Bool {
   0 <= x < @width and 0 <= y < @height
 }

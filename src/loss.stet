@@ -1,0 +1,37 @@
+// How much of the marked area a crop leaves out.
+
+import ./geometry { Rect, max_side }
+import ./picture { Picture }
+
+type Pixels = Int where 0 <= it <= max_side * max_side
+pub type Percent = Decimal(2)
+
+// `lost` of the `marked` pixels are outside the crop.
+pub data Loss { lost: Pixels, marked: Pixels } where 1 <= marked and lost <= marked
+
+// `crop` is in stored pixels.
+pub fn of(picture: Picture, crop: Rect) -> Loss {
+  claim result.marked == picture.mark.width * picture.mark.height
+
+  mark = picture.to_stored(picture.mark)
+  kept = if mark.intersection(crop) is some(visible) { visible.area() } else { 0 }
+  Loss { lost: mark.area() - kept, marked: mark.area() }
+}
+
+// Compares the shares exactly, however close they are.
+pub fn Loss.is_worse_than(self, other: Loss) -> Bool {
+  i128(@lost) * other.marked > i128(other.lost) * @marked
+}
+
+// Rounds to the nearest hundredth, except that a partial loss never reads as none or as all.
+pub fn Loss.percent(self) -> Percent {
+  claim 0 <= result <= 100
+  claim (result == 0) == (@lost == 0)
+  claim (result == 100) == (@lost == @marked)
+  claim (result.units - 1) * @marked < 10_000 * @lost < (result.units + 1) * @marked
+
+  if @lost == 0 { return 0 }
+  if @lost == @marked { return 100 }
+  hundredths = Int((i128(@lost) * 20_000 + @marked) / (i128(@marked) * 2))
+  Percent.units(hundredths.clamp(1, 9_999))
+}
