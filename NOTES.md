@@ -24,3 +24,5 @@
 - A crop's side that falls exactly between two whole pixels is rounded up.
 - A loss is printed to the nearest hundredth of a percent, but only no loss at all prints as 0.00,
   and only a total one as 100.00.
+- A marked area that's missing, empty or partly outside the upright picture is refused, not trimmed.
+- A name is only a label. Each row is a thumbnail of its own, even if its name is repeated.

@@ -1,0 +1,44 @@
+import ./helpers { catalog_of, picture, rect, size }
+
+fn refusal(bytes: [u8]) -> Text {
+  _ = parse(bytes) catch e { return e.message }
+  "accepted"
+}
+
+fn row_refusal(row: Str) -> Text { refusal(catalog_of(["good,1,1,1,0,0,1,1,1,1", row])) }
+
+test "columns are found by name, and others are ignored" {
+  text = """
+    box_height,box_width,id,name,orientation,height,width,mark_y,mark_x,mark_height,mark_width
+    90,160,7,"a, b.jpg",6,300,400,20,10,60,50
+    """
+  photo = picture(size(400, 300), 6, rect(10, 20, 50, 60))
+  expect parse(text) == [Entry { name: "a, b.jpg", picture: photo, box: size(160, 90) }]
+}
+
+expect parse(catalog_of([])).is_empty()
+
+test "a file that isn't a catalog is refused" {
+  expect refusal("") == "there's no column name"
+  expect refusal("name,width\n") == "there's no column height"
+  expect refusal([0xff]) == "the catalog isn't UTF-8"
+}
+
+test "a bad row is refused, with its line" {
+  expect row_refusal("a,400,300,6,0,0,400,300,1,1")
+    == "the marked area reaches outside the upright picture, on line 3"
+  expect row_refusal(",1,1,1,0,0,1,1,1,1") == "name: can't be empty, on line 3"
+  expect row_refusal("a,{each(0, 2147483648)},1,1,0,0,1,1,1,1")
+    == "width: must be 1 to 2147483647, on line 3"
+  expect row_refusal("a,1,1,9,0,0,1,1,1,1") == "orientation: must be 1 to 8, on line 3"
+  expect row_refusal("a,1,1,1,-1,0,1,1,1,1") == "mark_x: must be 0 to 2147483646, on line 3"
+  expect row_refusal("a,1,1,1,0,0,1,1,1.5,1") == "box_width: must be a whole number, on line 3"
+  expect row_refusal("a,1,1") == "a row has a different number of cells than the header, on line 3"
+}
+
+test "a damaged catalog is read or refused, and never crashes" (position: u16, new_byte: u8?) {
+  var input = catalog_of([`"a",400,300,6,10,20,50,60,160,90`]).into_bytes()
+  index = Int(position) % input.size
+  if new_byte is some(byte) { input[index] = byte } else { input.truncate(index) }
+  _ = refusal(input)
+}
