@@ -19,3 +19,13 @@ pub fn catalog_of(rows: [Str]) -> Text {
   for row in rows { text.add("{row}\n") }
   text
 }
+
+// Makes a valid picture from any generated values, by folding `seed` into the upright picture.
+pub fn generated_picture(upright: Dimensions, orientation: Orientation, seed: Rect) -> Picture {
+  x = seed.x % upright.width
+  y = seed.y % upright.height
+  width = 1 + (seed.width - 1) % (upright.width - x)
+  height = 1 + (seed.height - 1) % (upright.height - y)
+  stored = if orientation <= 4 { upright } else { upright.swapped() }
+  picture(stored, orientation, rect(x, y, width, height))
+}

@@ -32,6 +32,15 @@ pub fn plan(entry: Entry) -> Thumbnail {
   }
 }
 
+// Asks the old module how the stored thumbnail was cut.
+pub fn Thumbnail.stored_crop(self) -> Rect {
+  claim any Legacy.crop(source, size) returned answer {
+    is_source_of(source, @picture) and size == @size and result == answer
+  }
+
+  Legacy.crop(source_of(@picture), @size)
+}
+
 fn source_of(picture: Picture) -> Source {
   Source { stored: picture.stored, orientation: picture.orientation, mark: picture.mark }
 }
