@@ -1,14 +1,17 @@
 // thumbcrop crops CATALOG
+// thumbcrop stale CATALOG
 import cli
 import io
 import system
 import ./catalog
+import ./regeneration
 import ./report
 import ./thumbnail { Thumbnail }
 
 // Works out thumbnail crops from a catalog in CSV. Give - to read it from standard input.
 type Command =
   | crops(catalog: cli.FileOrDash)  // print how to make every thumbnail
+  | stale(catalog: cli.FileOrDash)  // list the thumbnails to make again, worst first
 
 Command is cli.Cli
 
@@ -24,6 +27,11 @@ fn plan_thumbnails(file: cli.FileOrDash) -> List<Thumbnail> {
 fn run(command: Command) {
   output = match command {
     :crops(file) => report.crops(plan_thumbnails(file))
+    :stale(file) => {
+      comparisons =
+        plan_thumbnails(file).map(each => regeneration.compare(each, each.stored_crop()))
+      report.stale(regeneration.rank(comparisons))
+    }
   }
 
   io.with_stdout(printer => printer(output)) catch e {

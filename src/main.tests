@@ -30,9 +30,31 @@ test "crops says how to make each thumbnail" with scenarios {
   })
 }
 
+test "stale lists the changed thumbnails, worst first" with scenarios {
+  expected = """
+    name,size,old_crop,old_lost_percent,new_crop,new_lost_percent
+    selfie.jpg,600x200,1000x3000+850+0,100.00,1000x3000+2150+0,0.00
+    team.jpg,200x200,3000x3000+300+0,19.44,3000x3000+700+0,16.67
+
+    """
+  with_tool(() => {
+    expect run_command("stale photos.csv") == CommandResult { stdout: expected }
+  })
+}
+
+test "with nothing to make again, stale prints just the header" with scenarios {
+  with_tool(() => {
+    expect run_command("stale -", input: catalog_of(["a.jpg,400,300,1,0,0,9,9,50,50"]))
+      == CommandResult { stdout: "name,size,old_crop,old_lost_percent,new_crop,new_lost_percent\n" }
+  })
+}
+
 test "nothing is printed if any row is bad" with scenarios {
   with_tool(() => {
-    expect run_command("crops -", input: photos + "last.jpg,10,10,0,0,0,1,1,5,5\n")
+    expect run_command(
+      "{each("crops", "stale")} -",
+      input: photos + "last.jpg,10,10,0,0,0,1,1,5,5\n",
+    )
       == CommandResult {
         exit_code: 1,
         stderr: "thumbcrop: orientation: must be 1 to 8, on line 7\n",

@@ -31,6 +31,12 @@ harbor.jpg,3000x3000+1000+0,no,0,200x200,0.00
 ann.jpg,1000x3000+2850+0,no,270,600x200,0.00
 END
 
+expect_exit 0 "$PROGRAM" stale photos.csv
+diff - out <<END
+name,size,old_crop,old_lost_percent,new_crop,new_lost_percent
+ann.jpg,600x200,1000x3000+150+0,100.00,1000x3000+2850+0,0.00
+END
+
 expect_exit 1 "$PROGRAM" crops - < /dev/null
 expect_text err "there's no column name"
 
