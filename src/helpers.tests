@@ -13,7 +13,7 @@ pub fn picture(stored: Dimensions, orientation: Orientation, mark: Rect) -> Pict
 }
 
 // A catalog with these rows.
-pub fn catalog_of(rows: [Str]) -> Text {
+pub fn catalog_of(rows: [Text]) -> Text {
   var text =
     "name,width,height,orientation,mark_x,mark_y,mark_width,mark_height,box_width,box_height\n"
   for row in rows { text.add("{row}\n") }

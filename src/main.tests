@@ -1,6 +1,9 @@
 // These tests run the real main, and the real Go module, on a simulated machine.
 import server/scenarios { CommandResult, run_command, start_command }
-import ./helpers { catalog_of }
+import ./geometry { Rect }
+import ./helpers { catalog_of, generated_picture, size }
+import ./model
+import ./picture { Orientation }
 
 const photos = catalog_of([
   "harbor.jpg,4000,3000,1,2900,1200,600,500,200,200",
@@ -76,5 +79,39 @@ test "a reader that goes away ends the tool with 141" with scenarios {
     process = start_command("crops photos.csv")
     process.close_output()
     expect process.wait_for_exit(1m) == 141
+  })
+}
+
+// The model visits every pixel, so its pictures are small.
+type SmallSide = Int where 1 <= it <= 16
+
+data Draw {
+  upright: (SmallSide, SmallSide),
+  orientation: Orientation,
+  seed: Rect,
+  box: (SmallSide, SmallSide),
+}
+
+test "both commands match a model that moves real pixels" (draws: List<Draw>) with scenarios {
+  var cases = List<model.Case>()
+  for index, draw in draws {
+    upright = size(draw.upright.0, draw.upright.1)
+    mark = generated_picture(upright, draw.orientation, draw.seed).mark
+    box = size(draw.box.0, draw.box.1)
+    cases.push(model.Case {
+      name: "{index}.jpg",
+      upright,
+      orientation: draw.orientation,
+      mark,
+      box,
+    })
+  }
+
+  input = catalog_of(cases.map(case => case.row()))
+  crops = model.crops(cases)
+  stale = model.stale(cases)
+  with_tool(() => {
+    expect run_command("crops -", input: input) == CommandResult { stdout: crops }
+    expect run_command("stale -", input: input) == CommandResult { stdout: stale }
   })
 }

@@ -1,0 +1,143 @@
+// A slow model of both commands, which moves and counts real pixels. It shares no geometry with the
+// program, and only asks the old module what it would have done.
+import ./geometry { Dimensions, Rect }
+import ./helpers { rect, size }
+import ./legacy { Legacy, Source }
+
+// One row of a catalog. `upright` has to be small.
+pub data Case { name: Text, upright: Dimensions, orientation: Int, mark: Rect, box: Dimensions }
+
+// Rows of pixels. Each pixel holds the (x, y) at which it's seen when the picture is upright.
+type Grid = List<List<(Int, Int)>>
+
+fn upright_grid(picture: Dimensions) -> Grid {
+  List.filled_by(picture.height, y => List.filled_by(picture.width, x => (x, y)))
+}
+
+fn flipped(grid: Grid) -> Grid { grid.map(row => row.reversed()) }
+fn columns(grid: Grid) -> Grid { List.filled_by(grid[0].size, x => grid.map(row => row[x])) }
+fn turned_right(grid: Grid) -> Grid { columns(grid.reversed()) }
+
+// EXIF says along which edges the file's first row and first column are seen.
+fn stored_grid(picture: Dimensions, orientation: Int) -> Grid {
+  var grid = upright_grid(picture)
+  if orientation is 2 | 3 | 6 | 7 { grid = flipped(grid) }    // One of them is on the right.
+  if orientation is 3 | 4 | 7 | 8 { grid = grid.reversed() }  // One of them is at the bottom.
+  if orientation >= 5 { columns(grid) } else { grid }
+}
+
+// Tries each flip and turn until the picture is upright.
+fn flip_and_turn(orientation: Int) -> Text {
+  for is_flipped in [false, true] {
+    var grid = stored_grid(size(3, 2), orientation)
+    if is_flipped { grid = flipped(grid) }
+    for degrees in [0, 90, 180, 270] {
+      if grid == upright_grid(size(3, 2)) {
+        return "{if is_flipped { "yes" } else { "no" }},{degrees}"
+      }
+
+      grid = turned_right(grid)
+    }
+  }
+
+  panic("no flip and turn sets it upright")
+}
+
+fn covers(area: Rect, x: Int, y: Int) -> Bool {
+  area.x <= x < area.x + area.width and area.y <= y < area.y + area.height
+}
+
+// Returns the first of the numbers from `first` to `last` with the least distance.
+fn nearest(first: Int, last: Int, distance: fn(Int) -> Int) -> Int {
+  var best = first
+  for number in first..=last {
+    if distance(number).abs() < distance(best).abs() { best = number }
+  }
+
+  best
+}
+
+fn Case.source(self) -> Source {
+  grid = stored_grid(@upright, @orientation)
+  Source { stored: size(grid[0].size, grid.size), orientation: @orientation, mark: @mark }
+}
+
+fn Case.size(self) -> Dimensions { Legacy.output_size(@source(), @box) }
+fn Case.old_crop(self) -> Rect { Legacy.crop(@source(), @size()) }
+
+fn Case.window(self) -> Rect {
+  shape = @size()
+  full = @upright
+
+  // Counting the pixels that are cut off makes a tie go to the longer side.
+  width = full.width - nearest(
+    0,
+    full.width - 1,
+    cut => (full.width - cut) * shape.height - full.height * shape.width,
+  )
+  height = full.height - nearest(
+    0,
+    full.height - 1,
+    cut => (full.height - cut) * shape.width - full.width * shape.height,
+  )
+  x = nearest(0, full.width - width, left => 2 * left + width - 2 * @mark.x - @mark.width)
+  y = nearest(0, full.height - height, top => 2 * top + height - 2 * @mark.y - @mark.height)
+  rect(x, y, width, height)
+}
+
+// Returns the places in the file of the pixels that are seen in `area`, in the file's order.
+fn Case.stored_places(self, area: Rect) -> List<(Int, Int)> {
+  var places = List<(Int, Int)>()
+  for y, row in stored_grid(@upright, @orientation) {
+    for x, seen in row {
+      if covers(area, seen.0, seen.1) { places.push((x, y)) }
+    }
+  }
+
+  places
+}
+
+fn Case.new_crop(self) -> Rect {
+  places = @stored_places(@window())
+  (left, top) = places[0]
+  (right, bottom) = places[places.size - 1]
+  rect(left, top, right - left + 1, bottom - top + 1)
+}
+
+fn Case.lost_per_10_000(self, crop: Rect) -> F64 {
+  marked = @stored_places(@mark)
+  F64(10_000 * marked.count(((x, y)) => not covers(crop, x, y))) / F64(marked.size)
+}
+
+fn crop_text(crop: Rect) -> Text { "{crop.width}x{crop.height}+{crop.x}+{crop.y}" }
+fn Case.size_text(self) -> Text { "{@size().width}x{@size().height}" }
+fn Case.loss_text(self, crop: Rect) -> Text { (@lost_per_10_000(crop).round() / 100.0).to_fixed(2) }
+
+pub fn Case.row(self) -> Text {
+  stored = @source().stored
+  mark = "{@mark.x},{@mark.y},{@mark.width},{@mark.height}"
+  "{@name},{stored.width},{stored.height},{@orientation},{mark},{@box.width},{@box.height}"
+}
+
+pub fn crops(cases: [Case]) -> Text {
+  var text = "name,crop,flip,turn,size,lost_percent\n"
+  for case in cases {
+    crop = case.new_crop()
+    text.add("{case.name},{crop_text(crop)},{flip_and_turn(case.orientation)},")
+    text.add("{case.size_text()},{case.loss_text(crop)}\n")
+  }
+
+  text
+}
+
+pub fn stale(cases: [Case]) -> Text {
+  var text = "name,size,old_crop,old_lost_percent,new_crop,new_lost_percent\n"
+  for case in cases.sorted_by(each => -each.lost_per_10_000(each.old_crop())) {
+    (before, after) = (case.old_crop(), case.new_crop())
+    if before == after { continue }
+    text.add("{case.name},{case.size_text()},{crop_text(before)},{case.loss_text(before)},")
+    text.add("{crop_text(after)},{case.loss_text(after)}\n")
+  }
+
+  text
+}
