@@ -35,3 +35,12 @@ pub fn Loss.percent(self) -> Percent {
   hundredths = Int((i128(@lost) * 20_000 + @marked) / (i128(@marked) * 2))
   Percent.units(hundredths.clamp(1, 9_999))
 }
+
+// The loss is counted in stored pixels, but it's what a viewer misses of the upright picture.
+pub proof fn is_what_a_viewer_misses(picture: Picture, window: Rect) {
+  require picture.upright().holds(window)
+
+  spec mark = picture.mark
+  spec seen = if mark.intersection(window) is some(both) { both.width * both.height } else { 0 }
+  claim of(picture, picture.to_stored(window)).lost == mark.width * mark.height - seen
+}

@@ -1,5 +1,7 @@
 // thumbcrop crops CATALOG
 // thumbcrop stale CATALOG
+must only panic explicitly
+
 import cli
 import io
 import system
