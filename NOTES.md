@@ -8,6 +8,8 @@
   and after, so that they can be skipped.
 - **Is the loss a share, or a count of pixels?** We rank by the share of the marked area that the
   stored thumbnail lost, so that large photographs don't crowd out small ones.
+- **What is "the required shape"?** Whole pixels can seldom give it exactly. We take it to be the
+  proportions of the size that the old module chose, and round one side of the crop.
 
 ## Rules that must always hold
 1. A crop lies inside the picture, and is at least one pixel in each direction.
