@@ -9,7 +9,11 @@ pub type Offset = Int where 0 <= it < max_side
 pub data Dimensions { width: Side, height: Side }
 pub data Rect { x: Offset, y: Offset, width: Side, height: Side }
 
-pub fn Dimensions.swapped(self) -> Dimensions { Dimensions { width: @height, height: @width } }
+pub fn Dimensions.swapped(self) -> Dimensions {
+  claim result.width == @height and result.height == @width
+
+  Dimensions { width: @height, height: @width }
+}
 
 pub fn Dimensions.holds(self, rect: Rect) -> Bool {
   // A rectangle is held if both its first pixel and its last one are.
