@@ -24,8 +24,8 @@
 - A crop is the largest of its shape, centered on the marked area, and then moved just enough to lie
   inside the picture. If it's half a pixel off center, that's toward the upright picture's top left.
 - A crop's side that falls exactly between two whole pixels is rounded up.
-- A loss is printed to the nearest hundredth of a percent, but only no loss at all prints as 0.00,
-  and only a total one as 100.00.
+- A loss is printed to the nearest hundredth of a percent, with a half rounded up. But only no loss
+  at all prints as 0.00, and only a total one as 100.00.
 - A marked area that's missing, empty or partly outside the upright picture is refused, not trimmed.
 - A name is only a label. Each row is a thumbnail of its own, even if its name is repeated.
 - The first bad row stops the run, and nothing is printed, so a list is never quietly incomplete.

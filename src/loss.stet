@@ -28,7 +28,11 @@ pub fn Loss.percent(self) -> Percent {
   claim 0 <= result <= 100
   claim (result == 0) == (@lost == 0)
   claim (result == 100) == (@lost == @marked)
-  claim (result.units - 1) * @marked < 10_000 * @lost < (result.units + 1) * @marked
+
+  // It's at most half a hundredth too high, and less than that too low, so a half is rounded up.
+  spec excess = result.units * @marked - 10_000 * @lost
+  claim 2 * excess <= @marked or result == 0.01
+  claim -@marked < 2 * excess or result == 99.99
 
   if @lost == 0 { return 0 }
   if @lost == @marked { return 100 }

@@ -27,3 +27,8 @@ expect "{share(2, 3).percent()}" == "66.67"
 expect "{share(3, 3).percent()}" == "100.00"
 expect "{share(1, 1_000_000).percent()}" == "0.01"
 expect "{share(999_999, 1_000_000).percent()}" == "99.99"
+
+test "half a hundredth is rounded up, and anything less is rounded down" {
+  expect "{share(1, 32).percent()}" == "3.13"
+  expect "{share(1_000_000_000_000_000, 32_000_000_000_000_001).percent()}" == "3.12"
+}
