@@ -34,18 +34,21 @@ pub fn fit(shape: Dimensions, bounds: Dimensions) -> Dimensions {
   }
 }
 
-// Whether `size` spans `bounds` in one direction, and in the other has `shape` to the nearest
-// pixel.
+// Whether `size` spans `bounds` in the direction in which a growing `shape` would touch them first,
+// and in the other has that shape to the nearest pixel.
 pub spec fn spans_in_shape(size: Dimensions, shape: Dimensions, bounds: Dimensions) -> Bool {
-  (size.width == bounds.width and is_nearest(size.height, size.width * shape.height, shape.width))
-    or (size.height == bounds.height
-      and is_nearest(size.width, size.height * shape.width, shape.height))
+  if shape.width * bounds.height >= bounds.width * shape.height {
+    size.width == bounds.width and is_nearest(size.height, size.width * shape.height, shape.width)
+  } else {
+    size.height == bounds.height and is_nearest(size.width, size.height * shape.width, shape.height)
+  }
 }
 
-// Whether no length of a pixel or more is nearer to numerator / denominator than `side` is.
+// Whether `side` is the length of a pixel or more that's nearest to numerator / denominator, or the
+// longer of two that are equally near.
 spec fn is_nearest(side: Int, numerator: Int, denominator: Int) -> Bool {
   error = side * denominator - numerator
-  -denominator <= 2 * error and (2 * error <= denominator or side == 1)
+  -denominator < 2 * error and (2 * error <= denominator or side == 1)
 }
 
 // Whether some rectangle with exactly the proportions of `shape` fits in `bounds` and can hold

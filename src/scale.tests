@@ -20,3 +20,6 @@ test "the largest sides are scaled exactly" {
   expect fit(size(max_side - 1, max_side - 2), size(max_side, max_side))
     == size(max_side, max_side - 1)
 }
+
+// 100 by 3 is also 30 to 1, to the nearest pixel of height, but it would look stretched.
+expect fit(size(30, 1), size(100, 3)) == size(90, 3)
