@@ -24,34 +24,63 @@ pub fn choose(picture: Picture, size: Dimensions) -> Rect {
     }
   }
 
+  // It shows the window's pixels, and no others.
+  claim every x: Int, y: Int {
+    picture.shows(result, x, y) == window(picture, size).has_pixel(x, y)
+  }
+
+  picture.to_stored(window(picture, size))
+}
+
+// Returns the part of the upright picture that a thumbnail of this size shows.
+pub fn window(picture: Picture, size: Dimensions) -> Rect {
+  spec bounds = picture.upright()
+  spec area = picture.mark
+  claim bounds.holds(result) and scale.spans_in_shape(result.dimensions(), size, bounds)
+  claim if scale.has_room_for(area.dimensions(), size, bounds) { result.contains(area) }
+
+  // It's centered on the mark in both directions, as nearly as the picture allows.
+  claim is_centered(result.x, result.width, 2 * area.x + area.width, bounds.width)
+  claim is_centered(result.y, result.height, 2 * area.y + area.height, bounds.height)
+
   upright = picture.upright()
   mark = picture.mark
-  window = scale.fit(size, upright)
-  picture.to_stored(Rect {
-    x: centered_start(mark.x, mark.width, window.width, upright.width),
-    y: centered_start(mark.y, mark.height, window.height, upright.height),
-    width: window.width,
-    height: window.height,
-  })
+  fitted = scale.fit(size, upright)
+  Rect {
+    x: centered_start(mark.x, mark.width, fitted.width, upright.width),
+    y: centered_start(mark.y, mark.height, fitted.height, upright.height),
+    width: fitted.width,
+    height: fitted.height,
+  }
+}
+
+// Whether every other place for a window along one side of the picture is farther from `center`,
+// or is as near and comes later. `center` is counted in half pixels.
+spec fn is_centered(start: Int, length: Int, center: Int, side: Int) -> Bool {
+  distance = (2 * start + length - center).abs()
+  every other in 0..=side - length {
+    other_distance = (2 * other + length - center).abs()
+    distance < other_distance or (distance == other_distance and start <= other)
+  }
 }
 
 // Returns where a window starts along one axis, to be as near the mark's center as the picture
 // allows.
-fn centered_start(mark_start: Offset, mark: Side, window: Side, picture: Side) -> Offset {
-  require mark_start + mark <= picture, window <= picture
+fn centered_start(mark_start: Offset, mark: Side, length: Side, picture: Side) -> Offset {
+  require mark_start + mark <= picture, length <= picture
 
-  claim result + window <= picture
+  claim result + length <= picture
 
   // The shorter of the two lies within the longer.
-  claim if mark <= window {
-    result <= mark_start and mark_start + mark <= result + window
+  claim if mark <= length {
+    result <= mark_start and mark_start + mark <= result + length
   }
 
-  claim if window <= mark {
-    mark_start <= result and result + window <= mark_start + mark
+  claim if length <= mark {
+    mark_start <= result and result + length <= mark_start + mark
   }
 
-  (mark_start + (mark - window).floor_div(2)).clamp(0, picture - window)
+  (mark_start + (mark - length).floor_div(2)).clamp(0, picture - length)
 }
 
 // The spec's rule in its own words, with no arithmetic about room.

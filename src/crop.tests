@@ -13,6 +13,12 @@ test "half a pixel goes to the upright picture's left" {
   expect choose(picture(size(400, 300), 2, mark), size(100, 100)) == rect(40, 0, 300, 300)
 }
 
+test "half a pixel goes to the upright picture's top" {
+  mark = rect(0, 200, 20, 21)
+  expect choose(picture(size(300, 400), 1, mark), size(100, 100)) == rect(0, 60, 300, 300)
+  expect choose(picture(size(300, 400), 4, mark), size(100, 100)) == rect(0, 40, 300, 300)
+}
+
 test "a crop stops at the picture's edges" {
   expect square_crop(rect(0, 0, 1, 1)) == rect(0, 0, 300, 300)
   expect square_crop(rect(399, 299, 1, 1)) == rect(100, 0, 300, 300)
