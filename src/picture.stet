@@ -45,19 +45,26 @@ pub fn Picture.to_stored(self, rect: Rect) -> Rect {
 }
 
 // Whether the stored pixels in `crop` include the one that's seen at (x, y) when the picture is
-// upright. This follows the EXIF standard, which says along which edges the file's first row and
-// first column are seen, and it mustn't use the transforms that it checks.
+// upright.
 pub spec fn Picture.shows(self, crop: Rect, x: Int, y: Int) -> Bool {
+  (column, row) = @stored_pixel(x, y)
+  crop.has_pixel(column, row)
+}
+
+// Where the file has the pixel that's seen at (x, y) when the picture is upright. This follows the
+// EXIF standard, which says along which edges the file's first row and first column are seen, and
+// it mustn't use the transforms that it checks.
+pub spec fn Picture.stored_pixel(self, x: Int, y: Int) -> (Int, Int) {
   last_column = @stored.width - 1
   last_row = @stored.height - 1
   match @orientation {
-    1 => crop.has_pixel(x, y)                           // top, left
-    2 => crop.has_pixel(last_column - x, y)             // top, right
-    3 => crop.has_pixel(last_column - x, last_row - y)  // bottom, right
-    4 => crop.has_pixel(x, last_row - y)                // bottom, left
-    5 => crop.has_pixel(y, x)                           // left, top
-    6 => crop.has_pixel(y, last_row - x)                // right, top
-    7 => crop.has_pixel(last_column - y, last_row - x)  // right, bottom
-    8 => crop.has_pixel(last_column - y, x)             // left, bottom
+    1 => (x, y)                           // top, left
+    2 => (last_column - x, y)             // top, right
+    3 => (last_column - x, last_row - y)  // bottom, right
+    4 => (x, last_row - y)                // bottom, left
+    5 => (y, x)                           // left, top
+    6 => (y, last_row - x)                // right, top
+    7 => (last_column - y, last_row - x)  // right, bottom
+    8 => (last_column - y, x)             // left, bottom
   }
 }

@@ -1,9 +1,10 @@
 // Writes the commands' results as CSV.
 
 import csv
+import ./crop
 import ./geometry { Dimensions, Rect }
 import ./loss
-import ./picture
+import ./picture { Picture }
 import ./regeneration { Comparison }
 import ./thumbnail { Thumbnail }
 
@@ -11,19 +12,69 @@ import ./thumbnail { Thumbnail }
 pub fn crops(thumbnails: [Thumbnail]) -> Text {
   var out = csv.Writer.for_programs(',', line_ending: :lf)
   out.write_row(["name", "crop", "flip", "turn", "size", "lost_percent"])
-  for thumbnail in thumbnails {
-    to_upright = picture.to_upright(thumbnail.picture.orientation)
-    out.write_row([
-      thumbnail.name,
-      rect_text(thumbnail.crop),
-      if to_upright.is_flipped { "yes" } else { "no" },
-      "{90 * to_upright.turns}",
-      dimensions_text(thumbnail.size),
-      "{loss.of(thumbnail.picture, thumbnail.crop).percent()}",
-    ])
+  for thumbnail in thumbnails { out.write_row(crops_row(thumbnail)) }
+  out.take_text()
+}
+
+fn crops_row(thumbnail: Thumbnail) -> [Text; 6] {
+  // Following the `flip` and `turn` columns makes the crop into the upright window.
+  claim gives_window(
+    thumbnail.picture,
+    thumbnail.crop,
+    result[2],
+    result[3],
+    crop.window(thumbnail.picture, thumbnail.size),
+  )
+
+  (flip, turn) = flip_and_turn(thumbnail.picture)
+  [
+    thumbnail.name,
+    rect_text(thumbnail.crop),
+    flip,
+    turn,
+    dimensions_text(thumbnail.size),
+    "{loss.of(thumbnail.picture, thumbnail.crop).percent()}",
+  ]
+}
+
+fn flip_and_turn(photo: Picture) -> (Text, Text) {
+  claim every window: Rect {
+    if photo.upright().holds(window) {
+      gives_window(photo, photo.to_stored(window), result.0, result.1, window)
+    }
+  } by {
+    cases photo.orientation
   }
 
-  out.take_text()
+  to_upright = picture.to_upright(photo.orientation)
+  (if to_upright.is_flipped { "yes" } else { "no" }, "{90 * to_upright.turns}")
+}
+
+// Whether cutting `cut` out of the file, flipping it and turning it gives `window` of the upright
+// picture, with every pixel in its place. It mustn't use the transforms that it checks.
+spec fn gives_window(photo: Picture, cut: Rect, flip: Str, turn: Str, window: Rect) -> Bool {
+  is_sideways = turn == "90" or turn == "270"
+  (flip == "yes" or flip == "no")
+    and (turn == "0" or turn == "180" or is_sideways)
+    and window.dimensions()
+      == (if is_sideways { cut.dimensions().swapped() } else { cut.dimensions() })
+    and every column in 0..cut.width {
+      every row in 0..cut.height {
+        flipped_column = if flip == "yes" { cut.width - 1 - column } else { column }
+        (x, y) = turned_pixel(cut.dimensions(), turn, flipped_column, row)
+        photo.stored_pixel(window.x + x, window.y + y) == (cut.x + column, cut.y + row)
+      }
+    }
+}
+
+// Where the pixel at (x, y) goes when an image is turned clockwise.
+spec fn turned_pixel(image: Dimensions, degrees: Str, x: Int, y: Int) -> (Int, Int) {
+  match degrees {
+    "90" => (image.height - 1 - y, x)
+    "180" => (image.width - 1 - x, image.height - 1 - y)
+    "270" => (y, image.width - 1 - x)
+    else => (x, y)
+  }
 }
 
 // Lists thumbnails to make again, in the order given, with the stored crop beside the new one.
