@@ -20,7 +20,6 @@ pub fn compare(take thumbnail: Thumbnail, old_crop: Rect) -> Comparison {
 }
 
 // Returns those whose crop has changed, starting with the one that lost most of its marked area.
-// Equal losses stay in the order given.
 pub fn rank(comparisons: [Comparison]) -> List<Comparison> {
   // A thumbnail with identical geometry is never listed, and every other one is listed once.
   claim every listed in result { listed.old_crop != listed.thumbnail.crop }
@@ -33,6 +32,13 @@ pub fn rank(comparisons: [Comparison]) -> List<Comparison> {
         <= result[above].old_loss.lost * result[below].old_loss.marked
     }
   }
+
+  // Those that lost equal shares are in the order given.
+  claim keeps_ties(
+    result,
+    comparisons.filter(each => each.old_crop != each.thumbnail.crop),
+    (a, b) => a.old_loss.lost * b.old_loss.marked > b.old_loss.lost * a.old_loss.marked,
+  )
 
   var changed = comparisons.filter(each => each.old_crop != each.thumbnail.crop)
   changed.sort_with((a, b) => a.old_loss.is_worse_than(b.old_loss))

@@ -33,6 +33,11 @@ test "equal losses stay in the catalog's order" {
     == ["b", "c", "a"]
 }
 
+test "a repeated row is listed each time, in its own place" {
+  (a, b) = (upside_down("a", 0, 10), upside_down("b", 0, 10))
+  expect names([a, b, a]) == ["a", "b", "a"]
+}
+
 test "a turned picture isn't listed if the old crop happened to be right" {
   expect names([upside_down("centered", 190, 20)]).is_empty()
 }
