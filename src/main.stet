@@ -23,17 +23,13 @@ type Failure = invalid_catalog(Text) | read_failed(Text) | write_failed(Text)
 fn plan_thumbnails(file: cli.FileOrDash) -> List<Thumbnail> {
   bytes = io.reader_or_stdin(file.path()).read_all() catch e { fail Failure.read_failed("{e}") }
   entries = catalog.parse(bytes) catch e { fail Failure.invalid_catalog(e.message) }
-  entries.map(entry => thumbnail.plan(entry))
+  thumbnail.plan_all(entries)
 }
 
 fn run(command: Command) {
   output = match command {
     :crops(file) => report.crops(plan_thumbnails(file))
-    :stale(file) => {
-      comparisons =
-        plan_thumbnails(file).map(each => regeneration.compare(each, each.stored_crop()))
-      report.stale(regeneration.rank(comparisons))
-    }
+    :stale(file) => report.stale(regeneration.rank(regeneration.compare_all(plan_thumbnails(file))))
   }
 
   io.with_stdout(printer => printer(output)) catch e {

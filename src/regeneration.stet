@@ -12,9 +12,21 @@ pub type Comparison {
 }
   claim @old_loss == loss.of(@thumbnail.picture, @old_crop)
 
-pub fn compare(take thumbnail: Thumbnail, old_crop: Rect) -> Comparison {
-  claim result.thumbnail == old thumbnail and result.old_crop == old_crop
+pub fn compare_all(thumbnails: [Thumbnail]) -> List<Comparison> {
+  // Each thumbnail is there, in the same order, beside the crop that the old module gave for it.
+  claim result.size == thumbnails.size
+  claim every i, compared in result {
+    compared.thumbnail == thumbnails[i] and compared.thumbnail.was_cut_as(compared.old_crop)
+  }
 
+  thumbnails.map(each => compare(each))
+}
+
+// Only this makes a Comparison, so a caller can't supply an old crop of its own.
+fn compare(take thumbnail: Thumbnail) -> Comparison {
+  claim result.thumbnail == old thumbnail and result.thumbnail.was_cut_as(result.old_crop)
+
+  old_crop = thumbnail.stored_crop()
   old_loss = loss.of(thumbnail.picture, old_crop)
   Comparison { thumbnail, old_crop, old_loss }
 }

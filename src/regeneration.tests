@@ -4,8 +4,7 @@ import ./helpers { generated_picture, picture, rect, size }
 import ./picture as pictures { Picture }
 
 fn with_old_module(name: Str, photo: Picture, box: Dimensions) -> Comparison {
-  planned = thumbnail.plan(Entry { name, picture: photo, box })
-  compare(planned, planned.stored_crop())
+  compare(thumbnail.plan(Entry { name, picture: photo, box }))
 }
 
 // A square from an upside-down picture of 400 by 100, which is marked from `x` to `x + width`.

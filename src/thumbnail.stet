@@ -15,13 +15,16 @@ pub type Thumbnail {
   // So all that's proved of `crop.choose` holds for every thumbnail.
   claim @crop == crop.choose(@picture, @size)
 
-pub fn plan(entry: Entry) -> Thumbnail {
-  claim result.name == entry.name and result.picture == entry.picture
+pub fn plan_all(entries: [Entry]) -> List<Thumbnail> {
+  // Each entry has its own thumbnail, in the same order.
+  claim result.size == entries.size
+  claim every i, planned in result { planned.is_planned_for(entries[i]) }
 
-  // The size is the old module's choice.
-  claim any Legacy.output_size(source, box) returned size {
-    is_source_of(source, entry.picture) and box == entry.box and result.size == size
-  }
+  entries.map(entry => plan(entry))
+}
+
+pub fn plan(entry: Entry) -> Thumbnail {
+  claim result.is_planned_for(entry)
 
   size = Legacy.output_size(source_of(entry.picture), entry.box)
   Thumbnail {
@@ -34,15 +37,29 @@ pub fn plan(entry: Entry) -> Thumbnail {
 
 // Asks the old module how the stored thumbnail was cut.
 pub fn Thumbnail.stored_crop(self) -> Rect {
-  claim any Legacy.crop(source, size) returned answer {
-    is_source_of(source, @picture) and size == @size and result == answer
-  }
+  claim @was_cut_as(result)
 
   Legacy.crop(source_of(@picture), @size)
 }
 
 fn source_of(picture: Picture) -> Source {
   Source { stored: picture.stored, orientation: picture.orientation, mark: picture.mark }
+}
+
+// Whether this has the entry's name and picture, and the size that the old module chose for it.
+pub spec fn Thumbnail.is_planned_for(self, entry: Entry) -> Bool {
+  @name == entry.name
+    and @picture == entry.picture
+    and any Legacy.output_size(source, box) returned size {
+      is_source_of(source, entry.picture) and box == entry.box and @size == size
+    }
+}
+
+// Whether the old module gave this crop, when it was asked about this picture and size.
+pub spec fn Thumbnail.was_cut_as(self, old_crop: Rect) -> Bool {
+  any Legacy.crop(source, size) returned answer {
+    is_source_of(source, @picture) and size == @size and old_crop == answer
+  }
 }
 
 spec fn is_source_of(source: Source, picture: Picture) -> Bool {
