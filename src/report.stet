@@ -8,15 +8,27 @@ import ./picture { Picture }
 import ./regeneration { Comparison }
 import ./thumbnail { Thumbnail }
 
+const crops_header: [Text; 6] = ["name", "crop", "flip", "turn", "size", "lost_percent"]
+
+const stale_header: [Text; 6] = [
+  "name", "size", "old_crop", "old_lost_percent", "new_crop", "new_lost_percent",
+]
+
 // Says how to make each thumbnail: cut out the crop, flip it, turn it, and scale it to the size.
 pub fn crops(thumbnails: [Thumbnail]) -> Text {
+  claim result == csv_line(crops_header) + thumbnails.flat_map(each => csv_line(crops_row(each)))
+
   var out = csv.Writer.for_programs(',', line_ending: :lf)
-  out.write_row(["name", "crop", "flip", "turn", "size", "lost_percent"])
+  out.write_row(crops_header)
   for thumbnail in thumbnails { out.write_row(crops_row(thumbnail)) }
   out.take_text()
 }
 
 fn crops_row(thumbnail: Thumbnail) -> [Text; 6] {
+  claim result[0] == thumbnail.name and spells_rect(result[1], thumbnail.crop)
+  claim spells_size(result[4], thumbnail.size)
+  claim spells_loss(result[5], thumbnail.picture, thumbnail.crop)
+
   // Following the `flip` and `turn` columns makes the crop into the upright window.
   claim gives_window(
     thumbnail.picture,
@@ -79,24 +91,46 @@ spec fn turned_pixel(image: Dimensions, degrees: Str, x: Int, y: Int) -> (Int, I
 
 // Lists thumbnails to make again, in the order given, with the stored crop beside the new one.
 pub fn stale(ranked: [Comparison]) -> Text {
-  var out = csv.Writer.for_programs(',', line_ending: :lf)
-  out.write_row(["name", "size", "old_crop", "old_lost_percent", "new_crop", "new_lost_percent"])
-  for comparison in ranked {
-    thumbnail = comparison.thumbnail
-    out.write_row([
-      thumbnail.name,
-      dimensions_text(thumbnail.size),
-      rect_text(comparison.old_crop),
-      "{comparison.old_loss.percent()}",
-      rect_text(thumbnail.crop),
-      "{loss.of(thumbnail.picture, thumbnail.crop).percent()}",
-    ])
-  }
+  claim result == csv_line(stale_header) + ranked.flat_map(each => csv_line(stale_row(each)))
 
+  var out = csv.Writer.for_programs(',', line_ending: :lf)
+  out.write_row(stale_header)
+  for comparison in ranked { out.write_row(stale_row(comparison)) }
   out.take_text()
+}
+
+fn stale_row(comparison: Comparison) -> [Text; 6] {
+  spec planned = comparison.thumbnail
+  claim result[0] == planned.name and spells_size(result[1], planned.size)
+  claim spells_rect(result[2], comparison.old_crop)
+  claim spells_loss(result[3], planned.picture, comparison.old_crop)
+  claim spells_rect(result[4], planned.crop)
+  claim spells_loss(result[5], planned.picture, planned.crop)
+
+  thumbnail = comparison.thumbnail
+  [
+    thumbnail.name,
+    dimensions_text(thumbnail.size),
+    rect_text(comparison.old_crop),
+    "{comparison.old_loss.percent()}",
+    rect_text(thumbnail.crop),
+    "{loss.of(thumbnail.picture, thumbnail.crop).percent()}",
+  ]
 }
 
 fn dimensions_text(size: Dimensions) -> Text { "{size.width}x{size.height}" }
 
 // This is the notation that ImageMagick and jpegtran take.
 fn rect_text(rect: Rect) -> Text { "{dimensions_text(rect.dimensions())}+{rect.x}+{rect.y}" }
+
+spec fn csv_line(cells: [Text]) -> [u8] { csv.format_row(cells, cells.size, ',') + ['\n'] }
+
+spec fn spells_size(cell: Str, size: Dimensions) -> Bool { cell == "{size.width}x{size.height}" }
+
+spec fn spells_rect(cell: Str, rect: Rect) -> Bool {
+  cell == "{rect.width}x{rect.height}+{rect.x}+{rect.y}"
+}
+
+spec fn spells_loss(cell: Str, photo: Picture, cut: Rect) -> Bool {
+  cell == "{loss.of(photo, cut).percent()}"
+}
