@@ -13,13 +13,16 @@ pub type Comparison {
   claim @old_loss == loss.of(@thumbnail.picture, @old_crop)
 
 pub fn compare_all(thumbnails: [Thumbnail]) -> List<Comparison> {
-  // Each thumbnail is there, in the same order, beside the crop that the old module gave for it.
-  claim result.size == thumbnails.size
-  claim every i, compared in result {
-    compared.thumbnail == thumbnails[i] and compared.thumbnail.was_cut_as(compared.old_crop)
-  }
+  claim has_each_with_old_crop(result, thumbnails)
 
   thumbnails.map(each => compare(each))
+}
+
+// Whether each thumbnail is there, in the same order, beside the crop that the old module gave.
+pub spec fn has_each_with_old_crop(comparisons: [Comparison], thumbnails: [Thumbnail]) -> Bool {
+  comparisons.size == thumbnails.size and every i, compared in comparisons {
+    compared.thumbnail == thumbnails[i] and compared.thumbnail.was_cut_as(compared.old_crop)
+  }
 }
 
 // Only this makes a Comparison, so a caller can't supply an old crop of its own.

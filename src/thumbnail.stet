@@ -16,9 +16,7 @@ pub type Thumbnail {
   claim @crop == crop.choose(@picture, @size)
 
 pub fn plan_all(entries: [Entry]) -> List<Thumbnail> {
-  // Each entry has its own thumbnail, in the same order.
-  claim result.size == entries.size
-  claim every i, planned in result { planned.is_planned_for(entries[i]) }
+  claim are_planned_for(result, entries)
 
   entries.map(entry => plan(entry))
 }
@@ -46,8 +44,14 @@ fn source_of(picture: Picture) -> Source {
   Source { stored: picture.stored, orientation: picture.orientation, mark: picture.mark }
 }
 
+// Whether each entry has its own thumbnail, in the same order.
+pub spec fn are_planned_for(thumbnails: [Thumbnail], entries: [Entry]) -> Bool {
+  thumbnails.size == entries.size
+    and every i, planned in thumbnails { planned.is_planned_for(entries[i]) }
+}
+
 // Whether this has the entry's name and picture, and the size that the old module chose for it.
-pub spec fn Thumbnail.is_planned_for(self, entry: Entry) -> Bool {
+spec fn Thumbnail.is_planned_for(self, entry: Entry) -> Bool {
   @name == entry.name
     and @picture == entry.picture
     and any Legacy.output_size(source, box) returned size {

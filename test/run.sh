@@ -43,5 +43,11 @@ expect_text err "there's no column name"
 expect_exit 2 "$PROGRAM" crops missing
 expect_text err 'no such file or folder'
 
+# Every write to /dev/full fails, as on a full disk.
+if [ -w /dev/full ]; then
+  expect_exit 3 sh -c '"$PROGRAM" stale photos.csv > /dev/full'
+  expect_text err 'the output is incomplete'
+fi
+
 expect_exit 0 "$PROGRAM" --help
 expect_text out usage
