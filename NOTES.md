@@ -28,5 +28,6 @@
   at all prints as 0.00, and only a total one as 100.00.
 - A marked area that's missing, empty or partly outside the upright picture is refused, not trimmed.
 - A name is only a label. Each row is a thumbnail of its own, even if its name is repeated.
+- Blank lines in a catalog are skipped.
 - The first bad row stops the run, and nothing is printed, so a list is never quietly incomplete.
 - Thumbnails that lost equal shares are listed in the catalog's order.

@@ -27,6 +27,14 @@ data Row {
 Row is csv.Csv
 
 pub fn parse(bytes: [u8]) -> List<Entry> {
+  // There's an entry for every row below the header, so none is skipped.
+  claim if succeeds {
+    result.size == row_count(csv.after_records(csv.without_bom(bytes, true), ',', false, 1))
+  }
+
+  // Each entry has what the CSV library decoded from its row.
+  claim if succeeds { are_decoded(result) }
+
   text = bytes.utf8() else fail Invalid { message: "the catalog isn't UTF-8" }
   var reader = csv.named_reader(text, ',') catch e { fail Invalid { message: "{e}" } }
 
@@ -36,7 +44,12 @@ pub fn parse(bytes: [u8]) -> List<Entry> {
   }
 
   var entries = List<Entry>()
+  spec rows = row_count(reader.remaining())
   while next_row(edit reader) is some(row) {
+    invariant reader.separator_byte() == ',' and not reader.is_exact()
+    invariant entries.size + row_count(reader.remaining()) == rows
+    invariant are_decoded(entries)
+
     entry = row.entry() else fail Invalid {
       message: "the marked area reaches outside the upright picture, on line {reader.line}",
     }
@@ -54,6 +67,13 @@ fn next_row(edit reader: csv.Reader) -> Row? {
 }
 
 fn Row.entry(self) -> Entry? {
+  claim if result is some(entry) { has_cells_of(entry, self) }
+
+  // A row is refused just if its mark reaches outside the upright picture.
+  spec upright = if @orientation <= 4 { (@width, @height) } else { (@height, @width) }
+  claim (result is none)
+    == (@mark_x + @mark_width > upright.0 or @mark_y + @mark_height > upright.1)
+
   stored = Dimensions { width: @width, height: @height }
   mark = Rect { x: @mark_x, y: @mark_y, width: @mark_width, height: @mark_height }
   Entry {
@@ -61,4 +81,24 @@ fn Row.entry(self) -> Entry? {
     picture: try Picture.marked(stored, @orientation, mark),
     box: Dimensions { width: @box_width, height: @box_height },
   }
+}
+
+spec fn row_count(text: [u8]) -> Int { csv.table_of(text, ',').size }
+
+// Whether the entries are the rows that have been decoded so far, in order.
+spec fn are_decoded(entries: [Entry]) -> Bool {
+  decoded = csv.Reader.decode<Row>.calls
+  entries.size == decoded.size
+    and every i, entry in entries { decoded[i].result is some(row) and has_cells_of(entry, row) }
+}
+
+spec fn has_cells_of(entry: Entry, row: Row) -> Bool {
+  stored = entry.picture.stored
+  mark = entry.picture.mark
+  entry.name == row.name
+    and (stored.width, stored.height) == (row.width, row.height)
+    and entry.picture.orientation == row.orientation
+    and (mark.x, mark.y) == (row.mark_x, row.mark_y)
+    and (mark.width, mark.height) == (row.mark_width, row.mark_height)
+    and (entry.box.width, entry.box.height) == (row.box_width, row.box_height)
 }

@@ -18,6 +18,17 @@ test "columns are found by name, and others are ignored" {
 
 expect parse(catalog_of([])).is_empty()
 
+test "no row is lost to a byte-order mark, a line ending or a blank line" {
+  plain = catalog_of(["a,1,1,1,0,0,1,1,1,1", "b,1,1,1,0,0,1,1,1,1"])
+  text = each(
+    "\u{feff}{plain}",
+    plain.replace("\n", "\r\n"),
+    plain.replace("\n", "\n\n"),
+    "{plain.trim_end()}",
+  )
+  expect parse(text).map(entry => entry.name) == ["a", "b"]
+}
+
 test "a file that isn't a catalog is refused" {
   expect refusal("") == "there's no column name"
   expect refusal("name,width\n") == "there's no column height"
