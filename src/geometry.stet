@@ -24,7 +24,11 @@ pub fn Dimensions.holds(self, rect: Rect) -> Bool {
   rect.x + rect.width <= @width and rect.y + rect.height <= @height
 }
 
-pub fn Rect.dimensions(self) -> Dimensions { Dimensions { width: @width, height: @height } }
+pub fn Rect.dimensions(self) -> Dimensions {
+  claim result.width == @width and result.height == @height
+
+  Dimensions { width: @width, height: @height }
+}
 
 pub fn Rect.area(self) -> Int { @width * @height }
 

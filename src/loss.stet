@@ -48,3 +48,11 @@ pub proof fn is_what_a_viewer_misses(picture: Picture, window: Rect) {
   spec seen = if mark.intersection(window) is some(both) { both.width * both.height } else { 0 }
   claim of(picture, picture.to_stored(window)).lost == mark.width * mark.height - seen
 }
+
+// Every crop inside the picture shows some window, so the old module's losses are as true.
+pub proof fn every_crop_shows_a_window(photo: Picture, crop: Rect) {
+  require photo.stored.holds(crop)
+
+  spec window = picture.to_upright(photo.orientation).apply(crop, photo.stored)
+  claim photo.upright().holds(window) and photo.to_stored(window) == crop
+}

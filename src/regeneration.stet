@@ -10,6 +10,7 @@ pub type Comparison {
   pub readonly old_crop: Rect,
   pub readonly old_loss: Loss,
 }
+  claim @thumbnail.picture.stored.holds(@old_crop)
   claim @old_loss == loss.of(@thumbnail.picture, @old_crop)
 
 pub fn compare_all(thumbnails: [Thumbnail]) -> List<Comparison> {

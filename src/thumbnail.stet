@@ -37,7 +37,9 @@ pub fn plan(entry: Entry) -> Thumbnail {
 pub fn Thumbnail.stored_crop(self) -> Rect {
   claim @was_cut_as(result)
 
-  Legacy.crop(source_of(@picture), @size)
+  old_crop = Legacy.crop(source_of(@picture), @size)
+  if not @picture.stored.holds(old_crop) { panic("the old module's crop is outside the picture") }
+  old_crop
 }
 
 fn source_of(picture: Picture) -> Source {
