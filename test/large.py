@@ -1,6 +1,10 @@
 #!/usr/bin/env python3
-"""Runs a large catalog, with sides up to the limit, through $PROGRAM, and checks the rules."""
+"""Runs a large catalog, with sides up to the limit, through $PROGRAM.
+
+It checks the rules, and compares every row with a reference that calls neither Stet nor Go.
+"""
 import csv
+import itertools
 import os
 import random
 import re
@@ -10,6 +14,18 @@ from fractions import Fraction
 ROWS = 200_000
 MAX_SIDE = 2**31 - 1
 HEADER = "name,width,height,orientation,mark_x,mark_y,mark_width,mark_height,box_width,box_height"
+
+# The flip and the turn that set a picture upright, for each EXIF orientation.
+TO_UPRIGHT = {
+    1: ("no", "0"),
+    2: ("yes", "0"),
+    3: ("no", "180"),
+    4: ("yes", "180"),
+    5: ("yes", "270"),
+    6: ("no", "90"),
+    7: ("yes", "90"),
+    8: ("no", "270"),
+}
 
 
 def make_row(rng):
@@ -21,6 +37,16 @@ def make_row(rng):
     x, y = rng.randrange(across), rng.randrange(down)
     mark = (x, y, rng.randint(1, across - x), rng.randint(1, down - y))
     return (width, height, orientation, *mark, box_width, box_height)
+
+
+def extreme_rows():
+    """Yields the least and greatest sides in every combination, marked at a corner or all over."""
+    sides = [1, 2, 3, MAX_SIDE - 1, MAX_SIDE]
+    for across, down, *box in itertools.product(sides, repeat=4):
+        for orientation in range(1, 9):
+            stored = (across, down) if orientation <= 4 else (down, across)
+            for mark in [(0, 0, 1, 1), (across - 1, down - 1, 1, 1), (0, 0, across, down)]:
+                yield (*stored, orientation, *mark, *box)
 
 
 def numbers(text):
@@ -50,23 +76,62 @@ def can_hold_mark(row, size_text):
     return needed * width <= across and needed * height <= down
 
 
+def round_half_up(number):
+    whole, rest = divmod(number.numerator, number.denominator)
+    return whole + (2 * rest >= number.denominator)
+
+
+def fit(shape, bounds):
+    scale = min(Fraction(bound, side) for bound, side in zip(bounds, shape))
+    return [max(1, round_half_up(scale * side)) for side in shape]
+
+
+def reference(row):
+    """Returns a row's size, its old crop and its new one, as they should be printed."""
+    orientation, mark_x, mark_y, mark_width, mark_height, *box = row[2:]
+    across, down = upright = row[:2] if orientation <= 4 else row[1::-1]
+    size = box if box[0] <= across and box[1] <= down else fit(box, upright)
+    width, height = fit(size, upright)
+    left = max(0, min((2 * mark_x + mark_width - width) // 2, across - width))
+    top = max(0, min((2 * mark_y + mark_height - height) // 2, down - height))
+
+    # The old module always counts from the top left, and the file may start at another corner.
+    x = across - left - width if orientation in (2, 3, 6, 7) else left
+    y = down - top - height if orientation in (3, 4, 7, 8) else top
+    form = "{0}x{1}+{2}+{3}" if orientation <= 4 else "{1}x{0}+{3}+{2}"
+    old_crop, new_crop = form.format(width, height, left, top), form.format(width, height, x, y)
+    return f"{size[0]}x{size[1]}", old_crop, new_crop
+
+
+def percent(share):
+    hundredths = round_half_up(share * 10_000)
+    if 0 < share < 1:
+        hundredths = max(1, min(hundredths, 9_999))
+    return f"{hundredths // 100}.{hundredths % 100:02}"
+
+
 def run(command):
     output = subprocess.check_output([os.environ["PROGRAM"], command, "catalog.csv"], text=True)
     return list(csv.DictReader(output.splitlines()))
 
 
 rng = random.Random(1)
-catalog = [make_row(rng) for _ in range(ROWS)]
+catalog = [make_row(rng) for _ in range(ROWS)] + list(extreme_rows())
+expected = [reference(row) for row in catalog]
 with open("catalog.csv", "w") as file:
     print(HEADER, file=file)
     for index, row in enumerate(catalog):
         print(index, *row, sep=",", file=file)
 
 crops = run("crops")
-assert len(crops) == ROWS
-for row, made in zip(catalog, crops):
+assert len(crops) == len(catalog)
+for index, (row, made) in enumerate(zip(catalog, crops)):
     lost = lost_share(row, made["crop"])
     assert lost == 0 or not can_hold_mark(row, made["size"]), row
+
+    size, _, new_crop = expected[index]
+    cells = [str(index), new_crop, *TO_UPRIGHT[row[2]], size, percent(lost)]
+    assert list(made.values()) == cells, (row, made, cells)
 
 order = []
 for listed in run("stale"):
@@ -77,5 +142,13 @@ for listed in run("stale"):
     assert lost >= lost_share(row, listed["new_crop"]), row
     order.append((-lost, index))
 
+    size, old_crop, new_crop = expected[index]
+    cells = [str(index), size, old_crop, percent(lost), new_crop, crops[index]["lost_percent"]]
+    assert list(listed.values()) == cells, (row, listed, cells)
+
 assert len(order) > ROWS // 10
 assert all(above < below for above, below in zip(order, order[1:]))
+
+# Every thumbnail whose crop has changed is listed once, and no other is.
+changed = [index for index, (_, old_crop, new_crop) in enumerate(expected) if old_crop != new_crop]
+assert sorted(index for _, index in order) == changed
