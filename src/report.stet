@@ -54,8 +54,6 @@ fn flip_and_turn(photo: Picture) -> (Text, Text) {
     if photo.upright().holds(window) {
       gives_window(photo, photo.to_stored(window), result.0, result.1, window)
     }
-  } by {
-    cases photo.orientation
   }
 
   to_upright = picture.to_upright(photo.orientation)
