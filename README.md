@@ -57,21 +57,46 @@ It exits with 1 for a mistake in the catalog, 2 for a wrong command or a file th
 For every picture, orientation, marked area and size:
 
 - A new crop lies inside the picture, and is at least one pixel in each direction.
-- It spans the picture in one direction, and in the other has the thumbnail's shape to the nearest
-  pixel.
+- It spans the picture in the direction that its shape fills first. In the other it has the
+  thumbnail's shape to the nearest pixel, with a half rounded up.
+- No other place in the picture is nearer to the mark's center, and of two that are equally near, it
+  takes the one toward the upright top left.
 - It keeps every marked pixel whenever a crop with exactly the thumbnail's proportions could. In
   every case, no crop of the same size keeps more of them.
-- A thumbnail's size is the one that the Go module gave.
-- The ranking leaves out every thumbnail whose old and new crops are identical, and has each of the
-  others once. None lost a greater share of its marked area than one above it, compared exactly.
-- The command's own arithmetic never overflows.
+- Cutting it out, and flipping and turning it as printed, puts each of its pixels where the EXIF
+  standard says that it's seen.
+- A loss, old or new, is the share of the marked area that a viewer can't see. It's printed to the
+  nearest hundredth of a percent, except that 0.00 and 100.00 are kept for none and all.
+
+For every catalog, if the command exits with 0 (other than for `--help`):
+
+- Each row below the header became one thumbnail, with the values that were decoded from that row,
+  and the size that the Go module gave for them.
+- `crops` printed a header and a line for each thumbnail, in the catalog's order, and nothing else.
+- `stale` compared each thumbnail with the crop that the Go module gave for it. It left out those
+  whose old and new crops are identical, and printed a header and each of the others once.
+- None of those lost a greater share of its marked area than one above it, compared exactly, and
+  equal losses are in the catalog's order.
+- Each line has its own thumbnail's values, in the order of the columns above.
+
+A catalog that's refused prints nothing, and exits with 1. The command's own arithmetic never
+overflows.
+
+## Where the proofs stop
+
+They take Stet's own libraries as given, which read the command line and the file, split and decode
+CSV, and quote and write the output. They also take whatever the Go module answers, and say nothing
+of a run that panics or runs out of memory.
+
+Those answers are checked on every call: sides and offsets have to be in range, and an old crop has
+to be inside its picture. If one isn't, or the module crashes, the command panics.
 
 ## What's only tested
 
-- The Go module. Its answers are checked on every call to be within the range of sides and offsets.
-- Reading the catalog, passing its rows to the proved code, and writing the results, including the
-  `flip` and `turn` columns.
-- That a crop is centered on the mark, and that equal losses stay in the catalog's order.
+- The Go module and src/legacy.go, so that the sizes and the old crops are the right ones.
+- Which catalogs are accepted, and that each column is found by its name.
+- The names in the output's header, the error messages, and exit code 2.
 
-Both commands are compared with a model that moves real pixels on small pictures, and the rules are
-checked on 200,000 rows with sides up to the limit.
+Both commands are compared with a model that moves real pixels, on pictures with sides up to 16.
+The built program's whole output is compared with a reference in Python, which works out the sizes
+and old crops for itself, on 215,000 rows with sides up to the limit.
