@@ -53,3 +53,28 @@ test "a damaged catalog is read or refused, and never crashes" (position: u16, n
   if new_byte is some(byte) { input[index] = byte } else { input.truncate(index) }
   _ = refusal(input)
 }
+
+test "a whole number may have spaces, a sign, leading zeros or a fraction of zeros" {
+  width = each("400", " 400\t", "+400", "0400", "400.0", "400.00", "400.0000")
+  expect parse(catalog_of(["a,{width},300,1,0,0,1,1,1,1"]))[0].picture.stored == size(400, 300)
+}
+
+// In much of the world, 1.000 is a thousand.
+test "a number is never rounded or guessed at" {
+  width = each("1.000", "400.5", "400.", "4e2", `"1,400"`, "4 00", " ", "18446744073709552016")
+  expect row_refusal("a,{width},300,1,0,0,1,1,1,1") == "width: must be a whole number, on line 3"
+}
+
+test "a missing mark is refused" {
+  expect row_refusal("a,1,1,1,,,,,1,1") == "mark_x: is empty, but must be a whole number, on line 3"
+}
+
+test "a bad row's line counts blank lines, and those inside a name" {
+  (row, message) = each(
+    ("b,1,1,1,1,0,1,1,1,1", "the marked area reaches outside the upright picture, on line 5"),
+    ("b,1,1,0,0,0,1,1,1,1", "orientation: must be 1 to 8, on line 5"),
+    ("b,1,1,1,0,0,1,1,1,1,1", "a row has a different number of cells than the header, on line 5"),
+    (`"b,1,1,1,0,0,1,1,1,1`, "a quote isn't closed, on line 5"),
+  )
+  expect refusal(catalog_of(["\"two\nlines\",1,1,1,0,0,1,1,1,1", "", row])) == message
+}
