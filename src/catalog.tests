@@ -16,6 +16,14 @@ test "columns are found by name, and others are ignored" {
   expect parse(text) == [Entry { name: "a, b.jpg", picture: photo, box: size(160, 90) }]
 }
 
+test "other columns are ignored even if they share a name, as in a join of two tables" {
+  text = """
+    id,name,width,height,orientation,mark_x,mark_y,mark_width,mark_height,id,box_width,box_height
+    7,a.jpg,400,300,6,10,20,50,60,31,160,90
+    """
+  expect parse(text) == parse(catalog_of(["a.jpg,400,300,6,10,20,50,60,160,90"]))
+}
+
 expect parse(catalog_of([])).is_empty()
 
 test "no row is lost to a byte-order mark, a line ending or a blank line" {
