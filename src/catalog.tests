@@ -1,4 +1,5 @@
-import ./helpers { catalog_of, picture, rect, size }
+import random
+import ./helpers { catalog_of, generated_picture, picture, rect, size }
 
 fn refusal(bytes: [u8]) -> Text {
   _ = parse(bytes) catch e { return e.message }
@@ -85,4 +86,63 @@ test "a bad row's line counts blank lines, and those inside a name" {
     (`"b,1,1,1,0,0,1,1,1,1`, "a quote isn't closed, on line 5"),
   )
   expect refusal(catalog_of(["\"two\nlines\",1,1,1,0,0,1,1,1,1", "", row])) == message
+}
+
+data Draw { name: Name, upright: Dimensions, orientation: Orientation, seed: Rect, box: Dimensions }
+
+// There are few of these, so that they're often repeated.
+table OtherColumn | heading: Str {
+  id              | "id"
+  unnamed         | ""
+  lookalike       | "Width"
+  quoted          | "a, \"b\"\nc"
+}
+
+// Each of an entry's cells, with its column's name.
+fn Entry.named_cells(self) -> List<(Text, Text)> {
+  [
+    ("name", @name),
+    ("width", "{@picture.stored.width}"),
+    ("height", "{@picture.stored.height}"),
+    ("orientation", "{@picture.orientation}"),
+    ("mark_x", "{@picture.mark.x}"),
+    ("mark_y", "{@picture.mark.y}"),
+    ("mark_width", "{@picture.mark.width}"),
+    ("mark_height", "{@picture.mark.height}"),
+    ("box_width", "{@box.width}"),
+    ("box_height", "{@box.height}"),
+  ]
+}
+
+test "any entries read back exactly, whatever the columns' order and the other columns" (
+  first: Draw,
+  rest: List<Draw>,
+  others: List<(OtherColumn, Text)>,
+  order_seed: u32,
+  line_ending: csv.LineEnding,
+) {
+  entries = ([first] + rest).map(draw => Entry {
+    name: draw.name,
+    picture: generated_picture(draw.upright, draw.orientation, draw.seed),
+    box: draw.box,
+  })
+
+  var out = csv.Writer.for_programs(',', line_ending)
+  for index, entry in entries {
+    var cells = entry.named_cells(), rng = random.new(order_seed)
+    for (column, cell) in others { cells.push((column.heading, cell)) }
+    rng.shuffle(edit cells)
+    if index == 0 { out.write_row(cells.map(cell => cell.0)) }
+    out.write_row(cells.map(cell => cell.1))
+  }
+
+  expect parse(out.take_text()) == entries
+}
+
+test "a column that's read has to be there just once" {
+  (column, cell) = each(parse(catalog_of(["a,1,1,1,0,0,1,1,1,1"]))[0].named_cells())
+  header = catalog_of([]).trim_end().split(',').map(name => "{name}")
+  expect refusal(header.filter(name => name != column).join(",")) == "there's no column {column}"
+  expect refusal("{header.join(",")},{column}\na,1,1,1,0,0,1,1,1,1,{cell}")
+    == "two columns have the same name, on line 1"
 }
