@@ -1,57 +1,47 @@
 // Reads the website's catalog, a CSV file with a row for each stored thumbnail.
 
 import csv
-import ./geometry { Dimensions, Offset, Rect, Side }
-import ./picture { Orientation, Picture }
+import ./geometry { Dimensions, Rect, max_side }
+import ./picture { Picture }
 
 // `box` is the space on the page that the thumbnail was asked to fill.
 pub data Entry { name: Text, picture: Picture, box: Dimensions }
 
 pub data Invalid { message: Text }
 
-type Name = Text where not it.is_empty(), "can't be empty"
+// What's wrong with a row, before its line is added.
+data BadRow { reason: Text }
 
-data Row {
-  name: Name,
-  width: Side,
-  height: Side,
-  orientation: Orientation,
-  mark_x: Offset,
-  mark_y: Offset,
-  mark_width: Side,
-  mark_height: Side,
-  box_width: Side,
-  box_height: Side,
-}
+const columns: [Text; 10] = [
+  "name", "width", "height", "orientation", "mark_x", "mark_y", "mark_width", "mark_height",
+  "box_width", "box_height",
+]
 
-Row is csv.Csv
+const padding = ascii_set(" \t")
 
 pub fn parse(bytes: [u8]) -> List<Entry> {
-  // There's an entry for every row below the header, so none is skipped.
-  claim if succeeds {
-    result.size == row_count(csv.after_records(csv.without_bom(bytes, true), ',', false, 1))
-  }
-
-  // Each entry has what the CSV library decoded from its row.
-  claim if succeeds { are_decoded(result) }
+  // There's an entry for every row below the header, in order, with that row's own values.
+  spec rows = csv.table_of(csv.without_bom(bytes, true), ',')
+  claim if succeeds { result.size == rows.size - 1 and are_read_from(result, rows) }
 
   text = bytes.utf8() else fail Invalid { message: "the catalog isn't UTF-8" }
-  var reader = csv.named_reader(text, ',') catch e { fail Invalid { message: "{e}" } }
 
-  // Without this, an empty file would pass for a catalog in which nothing is wrong.
-  for column in csv.column_names<Row>() {
-    if not reader.names.has(column) { fail Invalid { message: "there's no column {column}" } }
-  }
+  // A `named_reader` would refuse any name that's repeated, even of a column that's ignored.
+  var reader = csv.reader(text, ',')
+  _ = next_row(edit reader)
+  header = copy reader.row
+  check_header(header, reader.line)
+  prove bytes_of(header) == rows[0]
 
   var entries = List<Entry>()
-  spec rows = row_count(reader.remaining())
-  while next_row(edit reader) is some(row) {
+  while next_row(edit reader) {
     invariant reader.separator_byte() == ',' and not reader.is_exact()
-    invariant entries.size + row_count(reader.remaining()) == rows
-    invariant are_decoded(entries)
+    invariant entries.size < rows.size and are_read_from(entries, rows)
+    invariant csv.table_of(reader.remaining(), ',') == rows[entries.size + 1..]
 
-    entry = row.entry() else fail Invalid {
-      message: "the marked area reaches outside the upright picture, on line {reader.line}",
+    prove bytes_of(reader.row) == rows[entries.size + 1]
+    entry = read_entry(header, reader.row) catch e {
+      fail Invalid { message: "{e.reason}, on line {reader.line}" }
     }
 
     entries.push(entry)
@@ -60,45 +50,128 @@ pub fn parse(bytes: [u8]) -> List<Entry> {
   entries
 }
 
-fn next_row(edit reader: csv.Reader) -> Row? {
-  has_row = reader.next() catch e { fail Invalid { message: "{e}" } }
-  if not has_row { return none }
-  reader.decode<Row>() catch e { fail Invalid { message: "{e}" } }
+fn next_row(edit reader: csv.Reader) -> Bool {
+  reader.next() catch e { fail Invalid { message: "{e}" } }
 }
 
-fn Row.entry(self) -> Entry? {
-  claim if result is some(entry) { has_cells_of(entry, self) }
+fn check_header(header: [Text], line: Int) {
+  claim if succeeds {
+    every column in columns { header.has(column) }
+  }
 
-  // A row is refused just if its mark reaches outside the upright picture.
-  spec upright = if @orientation <= 4 { (@width, @height) } else { (@height, @width) }
-  claim (result is none)
-    == (@mark_x + @mark_width > upright.0 or @mark_y + @mark_height > upright.1)
-
-  stored = Dimensions { width: @width, height: @height }
-  mark = Rect { x: @mark_x, y: @mark_y, width: @mark_width, height: @mark_height }
-  Entry {
-    name: @name,
-    picture: try Picture.marked(stored, @orientation, mark),
-    box: Dimensions { width: @box_width, height: @box_height },
+  for column in columns {
+    if not header.has(column) { fail Invalid { message: "there's no column {column}" } }
+    if header.count(name => name == column) > 1 {
+      fail Invalid { message: "two columns have the same name, on line {line}" }
+    }
   }
 }
 
-spec fn row_count(text: [u8]) -> Int { csv.table_of(text, ',').size }
+fn read_entry(header: [Text], row: [Text]) -> Entry {
+  claim if succeeds { is_read_from(result, bytes_of(header), bytes_of(row)) }
 
-// Whether the entries are the rows that have been decoded so far, in order.
-spec fn are_decoded(entries: [Entry]) -> Bool {
-  decoded = csv.Reader.decode<Row>.calls
-  entries.size == decoded.size
-    and every i, entry in entries { decoded[i].result is some(row) and has_cells_of(entry, row) }
+  if row.size != header.size {
+    fail BadRow { reason: "a row has a different number of cells than the header" }
+  }
+
+  name = cell(header, row, "name")
+  if name.is_empty() { fail BadRow { reason: "name: can't be empty" } }
+
+  stored = Dimensions {
+    width: number(header, row, "width", 1, max_side),
+    height: number(header, row, "height", 1, max_side),
+  }
+
+  orientation = number(header, row, "orientation", 1, 8)
+  mark = Rect {
+    x: number(header, row, "mark_x", 0, max_side - 1),
+    y: number(header, row, "mark_y", 0, max_side - 1),
+    width: number(header, row, "mark_width", 1, max_side),
+    height: number(header, row, "mark_height", 1, max_side),
+  }
+
+  box = Dimensions {
+    width: number(header, row, "box_width", 1, max_side),
+    height: number(header, row, "box_height", 1, max_side),
+  }
+
+  picture = Picture.marked(stored, orientation, mark)
+    else fail BadRow { reason: "the marked area reaches outside the upright picture" }
+
+  Entry { name, picture, box }
 }
 
-spec fn has_cells_of(entry: Entry, row: Row) -> Bool {
+fn cell(header: [Text], row: [Text], column: Str) -> Str {
+  require row.size == header.size
+
+  claim result.bytes == cell_under(bytes_of(header), bytes_of(row), column)
+
+  row[header.find(column) else panic("check_header looks for every column that's read")]
+}
+
+fn number(header: [Text], row: [Text], column: Str, least: Int, most: Int) -> Int {
+  require row.size == header.size
+
+  claim if succeeds {
+    least <= result <= most and reads_as(bytes_of(header), bytes_of(row), column, result)
+  }
+
+  text = cell(header, row, column)
+  if text.is_empty() {
+    fail BadRow { reason: "{column}: is empty, but must be a whole number" }
+  }
+
+  value = whole_number(text) else fail BadRow { reason: "{column}: must be a whole number" }
+  if not (least <= value <= most) {
+    fail BadRow { reason: "{column}: must be {least} to {most}" }
+  }
+
+  value
+}
+
+// Reads 400, and also 400.0, which some programs write. But 400.000 may mean 400 thousand.
+fn whole_number(text: Str) -> Int? {
+  claim if text.to_int() is some(plain) { result == plain }
+
+  (whole, fraction) = text.trim_chars(padding).cut('.')
+  if fraction is some(zeros) {
+    if zeros.size is 0 | 3 or zeros.bytes.any(digit => digit != '0') { return none }
+    if whole is "" | "+" | "-" { return 0 }
+  }
+
+  whole.to_int()
+}
+
+spec fn bytes_of(cells: [Text]) -> [List<u8>] { cells.map(text => text.bytes) }
+
+// Whether the entries were read from the first rows below the header, in order.
+spec fn are_read_from(entries: [Entry], rows: [List<List<u8>>]) -> Bool {
+  entries.size < rows.size
+    and every i, entry in entries { is_read_from(entry, rows[0], rows[i + 1]) }
+}
+
+spec fn is_read_from(entry: Entry, header: [List<u8>], row: [List<u8>]) -> Bool {
   stored = entry.picture.stored
   mark = entry.picture.mark
-  entry.name == row.name
-    and (stored.width, stored.height) == (row.width, row.height)
-    and entry.picture.orientation == row.orientation
-    and (mark.x, mark.y) == (row.mark_x, row.mark_y)
-    and (mark.width, mark.height) == (row.mark_width, row.mark_height)
-    and (entry.box.width, entry.box.height) == (row.box_width, row.box_height)
+  entry.name.bytes == cell_under(header, row, "name")
+    and reads_as(header, row, "width", stored.width)
+    and reads_as(header, row, "height", stored.height)
+    and reads_as(header, row, "orientation", entry.picture.orientation)
+    and reads_as(header, row, "mark_x", mark.x)
+    and reads_as(header, row, "mark_y", mark.y)
+    and reads_as(header, row, "mark_width", mark.width)
+    and reads_as(header, row, "mark_height", mark.height)
+    and reads_as(header, row, "box_width", entry.box.width)
+    and reads_as(header, row, "box_height", entry.box.height)
+}
+
+// Whether `value` is the column's number, if that's in plain digits. Other spellings are only
+// tested.
+spec fn reads_as(header: [List<u8>], row: [List<u8>], column: [u8], value: Int) -> Bool {
+  if parsed_int(cell_under(header, row, column)) is some(plain) { value == plain } else { true }
+}
+
+spec fn cell_under(header: [List<u8>], row: [List<u8>], column: [u8]) -> [u8] {
+  at = header.find(column) else return []
+  row.get(at) else []
 }

@@ -1,5 +1,8 @@
 import random
 import ./helpers { catalog_of, generated_picture, picture, rect, size }
+import ./picture as pictures { Orientation }
+
+type Name = Text where not it.is_empty()
 
 fn refusal(bytes: [u8]) -> Text {
   _ = parse(bytes) catch e { return e.message }
