@@ -1,6 +1,7 @@
 // Reads the website's catalog, a CSV file with a row for each stored thumbnail.
 
 import csv
+import system { no_limit }
 import ./geometry { Dimensions, Rect, max_side }
 import ./picture { Picture }
 
@@ -24,6 +25,19 @@ pub fn parse(bytes: [u8]) -> List<Entry> {
   spec rows = csv.table_of(csv.without_bom(bytes, true), ',')
   claim if succeeds { result.size == rows.size - 1 and are_read_from(result, rows) }
 
+  // A catalog with no mistake in it is never refused.
+  spec is_good = bytes.utf8() is not none
+    and csv.is_table(csv.without_bom(bytes, true), ',', no_limit)
+    and rows.size > 0
+    and has_each_column_once(rows[0])
+    and every i in 1..rows.size { is_good_row(rows[0], rows[i]) }
+  claim if is_good { succeeds }
+
+  // It's refused if there's any doubt about which cell a column means.
+  claim if succeeds {
+    has_each_column_once(rows[0]) and every i in 1..rows.size { rows[i].size == rows[0].size }
+  }
+
   text = bytes.utf8() else fail Invalid { message: "the catalog isn't UTF-8" }
 
   // A `named_reader` would refuse any name that's repeated, even of a column that's ignored.
@@ -38,6 +52,9 @@ pub fn parse(bytes: [u8]) -> List<Entry> {
     invariant reader.separator_byte() == ',' and not reader.is_exact()
     invariant entries.size < rows.size and are_read_from(entries, rows)
     invariant csv.table_of(reader.remaining(), ',') == rows[entries.size + 1..]
+    invariant every i in 1..=entries.size { rows[i].size == rows[0].size }
+    invariant reader.names.is_empty() and reader.max_cells == no_limit and not reader.has_failed()
+    invariant if is_good { csv.is_table(reader.remaining(), ',', no_limit) }
 
     prove bytes_of(reader.row) == rows[entries.size + 1]
     entry = read_entry(header, reader.row) catch e {
@@ -55,9 +72,7 @@ fn next_row(edit reader: csv.Reader) -> Bool {
 }
 
 fn check_header(header: [Text], line: Int) {
-  claim if succeeds {
-    every column in columns { header.has(column) }
-  }
+  claim succeeds == has_each_column_once(bytes_of(header))
 
   for column in columns {
     if not header.has(column) { fail Invalid { message: "there's no column {column}" } }
@@ -69,6 +84,7 @@ fn check_header(header: [Text], line: Int) {
 
 fn read_entry(header: [Text], row: [Text]) -> Entry {
   claim if succeeds { is_read_from(result, bytes_of(header), bytes_of(row)) }
+  claim if is_good_row(bytes_of(header), bytes_of(row)) { succeeds }
 
   if row.size != header.size {
     fail BadRow { reason: "a row has a different number of cells than the header" }
@@ -116,6 +132,10 @@ fn number(header: [Text], row: [Text], column: Str, least: Int, most: Int) -> In
     least <= result <= most and reads_as(bytes_of(header), bytes_of(row), column, result)
   }
 
+  claim if parsed_int(cell_under(bytes_of(header), bytes_of(row), column)) is some(plain) {
+    succeeds == (least <= plain <= most)
+  }
+
   text = cell(header, row, column)
   if text.is_empty() {
     fail BadRow { reason: "{column}: is empty, but must be a whole number" }
@@ -143,6 +163,38 @@ fn whole_number(text: Str) -> Int? {
 }
 
 spec fn bytes_of(cells: [Text]) -> [List<u8>] { cells.map(text => text.bytes) }
+
+spec fn has_each_column_once(header: [List<u8>]) -> Bool {
+  every column in columns { header.count(name => name == column.bytes) == 1 }
+}
+
+// Whether the row has a name, and plain numbers that are in range, with the mark inside the upright
+// picture. It mustn't use the limits or the geometry that it checks.
+spec fn is_good_row(header: [List<u8>], row: [List<u8>]) -> Bool {
+  width = plain_number(header, row, "width")
+  height = plain_number(header, row, "height")
+  orientation = plain_number(header, row, "orientation")
+  (x, y) = (plain_number(header, row, "mark_x"), plain_number(header, row, "mark_y"))
+  right = x + plain_number(header, row, "mark_width")
+  bottom = y + plain_number(header, row, "mark_height")
+  (across, down) = if orientation <= 4 { (width, height) } else { (height, width) }
+  row.size == header.size
+    and cell_under(header, row, "name") != ""
+    and is_side(width)
+    and is_side(height)
+    and 1 <= orientation <= 8
+    and 0 <= x < right <= across
+    and 0 <= y < bottom <= down
+    and is_side(plain_number(header, row, "box_width"))
+    and is_side(plain_number(header, row, "box_height"))
+}
+
+spec fn is_side(length: Int) -> Bool { 1 <= length <= 2_147_483_647 }
+
+// The column's number, or -1, which no column allows, if it isn't in plain digits.
+spec fn plain_number(header: [List<u8>], row: [List<u8>], column: [u8]) -> Int {
+  parsed_int(cell_under(header, row, column)) else -1
+}
 
 // Whether the entries were read from the first rows below the header, in order.
 spec fn are_read_from(entries: [Entry], rows: [List<List<u8>>]) -> Bool {
