@@ -50,10 +50,12 @@ pub fn parse(bytes: [u8]) -> List<Entry> {
   var entries = List<Entry>()
   while next_row(edit reader) {
     invariant reader.separator_byte() == ',' and not reader.is_exact()
-    invariant entries.size < rows.size and are_read_from(entries, rows)
-    invariant csv.table_of(reader.remaining(), ',') == rows[entries.size + 1..]
-    invariant every i in 1..=entries.size { rows[i].size == rows[0].size }
     invariant reader.names.is_empty() and reader.max_cells == no_limit and not reader.has_failed()
+
+    // The rows so far are the entries, and the reader has all the rest.
+    invariant entries.size < rows.size and are_read_from(entries, rows)
+    invariant every i in 1..=entries.size { rows[i].size == rows[0].size }
+    invariant csv.table_of(reader.remaining(), ',') == rows[entries.size + 1..]
     invariant if is_good { csv.is_table(reader.remaining(), ',', no_limit) }
 
     prove bytes_of(reader.row) == rows[entries.size + 1]
