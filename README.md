@@ -49,8 +49,9 @@ so, turn it clockwise by `turn` degrees, and scale it to `size`.
     team.jpg,3000x3000+700+0,no,180,200x200,16.67
     ann.jpg,1000x3000+2850+0,no,270,600x200,0.00
 
-It exits with 1 for a mistake in the catalog, 2 for a wrong command or a file that can't be read, and
-3 if the output couldn't be written. A million rows take about 6 seconds and 330 MB.
+It exits with 1 for a mistake in the catalog, 2 for a wrong command or a file that can't be read,
+and 3 if the output couldn't be written. A closed pipe, as with `| head`, ends it quietly with 141,
+and a panic with 101. A million rows with short names take about 6 seconds and up to 400 MB.
 
 ## What's proved
 
@@ -70,8 +71,9 @@ For every picture, orientation, marked area and size:
 
 For every catalog, if the command exits with 0 (other than for `--help`):
 
-- Each row below the header became one thumbnail, with the values that were decoded from that row,
-  and the size that the Go module gave for them.
+- The header has each of the ten columns once, and every row is as long as the header.
+- Each row below the header became one thumbnail, with exactly that row's name. Each number in plain
+  digits is the one under its column's name, and the size is the one that the Go module gave.
 - `crops` printed a header and a line for each thumbnail, in the catalog's order, and nothing else.
 - `stale` compared each thumbnail with the crop that the Go module gave for it. It left out those
   whose old and new crops are identical, and printed a header and each of the others once.
@@ -79,14 +81,18 @@ For every catalog, if the command exits with 0 (other than for `--help`):
   equal losses are in the catalog's order.
 - Each line has its own thumbnail's values, in the order of the columns above.
 
+A catalog is never refused if it's valid CSV in UTF-8, its header has each of the ten columns once,
+and each row is as long as the header, with a name, numbers in plain digits that are in range, and a
+marked area that's inside the upright picture and isn't empty.
+
 A catalog that's refused prints nothing, and exits with 1. The command's own arithmetic never
 overflows.
 
 ## Where the proofs stop
 
-They take Stet's own libraries as given, which read the command line and the file, split and decode
-CSV, and quote and write the output. They also take whatever the Go module answers, and say nothing
-of a run that panics or runs out of memory.
+They take Stet's own libraries as given, which read the command line and the file, split CSV into
+cells, and quote and write the output. They also take whatever the Go module answers, and say
+nothing of a run that panics or runs out of memory.
 
 Those answers are checked on every call: sides and offsets have to be in range, and an old crop has
 to be inside its picture. If one isn't, or the module crashes, the command panics.
@@ -94,8 +100,9 @@ to be inside its picture. If one isn't, or the module crashes, the command panic
 ## What's only tested
 
 - The Go module and src/legacy.go, so that the sizes and the old crops are the right ones.
-- Which catalogs are accepted, and that each column is found by its name.
-- The names in the output's header, the error messages, and exit code 2.
+- How a number is read if it isn't in plain digits, such as `400.0`.
+- That an empty name, or text that isn't UTF-8 or valid CSV, is refused.
+- The names in the output's header, the error messages, and exit codes 2 and 141.
 
 Both commands are compared with a model that moves real pixels, on pictures with sides up to 16.
 The built program's whole output is compared with a reference in Python, which works out the sizes
