@@ -4,15 +4,20 @@ import csv
 import system { no_limit }
 import ./geometry { Dimensions, Rect, max_side }
 import ./picture { Picture }
+import ./recipe { Recipe }
 import ./sheet { BadRow, Invalid, bytes_of, cell, cell_under, number, plain_number, reads_as }
 
-// `box` is the space on the page that the thumbnail was asked to fill.
-pub data Entry { name: Text, picture: Picture, box: Dimensions }
+// `box` is the space on the page that the thumbnail was asked to fill. `record` is how the stored
+// thumbnail was made, or none if the old module made it.
+pub data Entry { name: Text, picture: Picture, box: Dimensions, record: Recipe? = none }
 
 const columns: [Text; 10] = [
   "name", "width", "height", "orientation", "mark_x", "mark_y", "mark_width", "mark_height",
   "box_width", "box_height",
 ]
+
+// A catalog has all of these or none.
+const record_columns: recipe.Columns = ["made_crop", "made_flip", "made_turn", "made_size"]
 
 pub fn parse(bytes: [u8]) -> List<Entry> {
   // There's an entry for every row below the header, in order, with that row's own values.
@@ -23,14 +28,13 @@ pub fn parse(bytes: [u8]) -> List<Entry> {
   spec is_good = bytes.utf8() is not none
     and csv.is_table(csv.without_bom(bytes, true), ',', no_limit)
     and rows.size > 0
-    and sheet.has_each_once(rows[0], columns)
+    and is_good_header(rows[0])
     and every i in 1..rows.size { is_good_row(rows[0], rows[i]) }
   claim if is_good { succeeds }
 
   // It's refused if there's any doubt about which cell a column means.
   claim if succeeds {
-    sheet.has_each_once(rows[0], columns)
-      and every i in 1..rows.size { rows[i].size == rows[0].size }
+    is_good_header(rows[0]) and every i in 1..rows.size { rows[i].size == rows[0].size }
   }
 
   text = bytes.utf8() else fail Invalid { message: "the catalog isn't UTF-8" }
@@ -40,6 +44,7 @@ pub fn parse(bytes: [u8]) -> List<Entry> {
   _ = sheet.next_row(edit reader)
   header = copy reader.row
   sheet.check_header(header, columns, reader.line)
+  has_records = check_record_columns(header, reader.line)
   prove bytes_of(header) == rows[0]
 
   var entries = List<Entry>()
@@ -53,14 +58,34 @@ pub fn parse(bytes: [u8]) -> List<Entry> {
     invariant if is_good { csv.is_table(reader.remaining(), ',', no_limit) }
 
     prove bytes_of(reader.row) == rows[entries.size + 1]
-    entry = read_entry(header, reader.row) catch e { fail e.on_line(reader.line) }
+    entry = read_entry(header, reader.row, has_records) catch e { fail e.on_line(reader.line) }
     entries.push(entry)
   }
 
   entries
 }
 
-fn read_entry(header: [Text], row: [Text]) -> Entry {
+// Returns whether the header has the columns for records.
+fn check_record_columns(header: [Text], line: Int) -> Bool {
+  claim succeeds
+    == (has_no_record_column(bytes_of(header))
+      or sheet.has_each_once(bytes_of(header), record_columns))
+  claim if succeeds { result != has_no_record_column(bytes_of(header)) }
+
+  if not record_columns.any(column => header.has(column)) { return false }
+  for column in record_columns {
+    if not header.has(column) { fail Invalid { message: "there's no column {column}" } }
+    if header.count(name => name == column) > 1 {
+      fail Invalid { message: "two columns are named {column}, on line {line}" }
+    }
+  }
+
+  true
+}
+
+fn read_entry(header: [Text], row: [Text], has_records: Bool) -> Entry {
+  proved require has_records or has_no_record_column(bytes_of(header))
+
   claim if succeeds { is_read_from(result, bytes_of(header), bytes_of(row)) }
   claim if is_good_row(bytes_of(header), bytes_of(row)) { succeeds }
 
@@ -89,7 +114,48 @@ fn read_entry(header: [Text], row: [Text]) -> Entry {
   picture = Picture.marked(stored, orientation, mark)
     else fail BadRow { reason: "the marked area reaches outside the upright picture" }
 
-  Entry { name, picture, box }
+  Entry { name, picture, box, record: if has_records { read_record(header, row) } else { none } }
+}
+
+fn read_record(header: [Text], row: [Text]) -> Recipe? {
+  require row.size == header.size
+
+  claim if succeeds { is_record_in(result, bytes_of(header), bytes_of(row)) }
+  claim if has_good_record(bytes_of(header), bytes_of(row)) { succeeds }
+
+  if record_columns.all(column => cell(header, row, column).is_empty()) { return none }
+  for column in record_columns {
+    if cell(header, row, column).is_empty() {
+      fail BadRow { reason: "{column}: is empty, but the rest of the record isn't" }
+    }
+  }
+
+  recipe.read(header, row, record_columns)
+}
+
+spec fn is_good_header(header: [List<u8>]) -> Bool {
+  sheet.has_each_once(header, columns)
+    and (has_no_record_column(header) or sheet.has_each_once(header, record_columns))
+}
+
+spec fn has_no_record_column(header: [List<u8>]) -> Bool {
+  every column in record_columns { not header.has(column.bytes) }
+}
+
+spec fn has_no_record(header: [List<u8>], row: [List<u8>]) -> Bool {
+  every column in record_columns { cell_under(header, row, column) == "" }
+}
+
+spec fn has_good_record(header: [List<u8>], row: [List<u8>]) -> Bool {
+  has_no_record(header, row) or recipe.is_good(header, row, record_columns)
+}
+
+spec fn is_record_in(record: Recipe?, header: [List<u8>], row: [List<u8>]) -> Bool {
+  if record is some(made) {
+    recipe.is_read_from(made, header, row, record_columns)
+  } else {
+    has_no_record(header, row)
+  }
 }
 
 // Whether the row has a name, and plain numbers that are in range, with the mark inside the upright
@@ -111,6 +177,7 @@ spec fn is_good_row(header: [List<u8>], row: [List<u8>]) -> Bool {
     and 0 <= y < bottom <= down
     and is_side(plain_number(header, row, "box_width"))
     and is_side(plain_number(header, row, "box_height"))
+    and has_good_record(header, row)
 }
 
 spec fn is_side(length: Int) -> Bool { 1 <= length <= 2_147_483_647 }
@@ -134,4 +201,5 @@ spec fn is_read_from(entry: Entry, header: [List<u8>], row: [List<u8>]) -> Bool 
     and reads_as(header, row, "mark_height", mark.height)
     and reads_as(header, row, "box_width", entry.box.width)
     and reads_as(header, row, "box_height", entry.box.height)
+    and is_record_in(entry.record, header, row)
 }

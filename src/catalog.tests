@@ -1,6 +1,7 @@
 import random
-import ./helpers { catalog_of, generated_picture, picture, rect, size }
+import ./helpers { catalog_of, generated_picture, picture, recorded_catalog_of, rect, size }
 import ./picture as pictures { Orientation }
+import ./transform
 
 type Name = Text where not it.is_empty()
 
@@ -148,4 +149,91 @@ test "a column that's read has to be there just once" {
   expect refusal(header.filter(name => name != column).join(",")) == "there's no column {column}"
   expect refusal("{header.join(",")},{column}\na,1,1,1,0,0,1,1,1,1,{cell}")
     == "two columns have the same name, on line 1"
+}
+
+fn with_record(cells: Str) -> Text { recorded_catalog_of(["a,400,300,1,0,0,1,1,1,1,{cells}"]) }
+fn record_in(cells: Str) -> Recipe? { parse(with_record(cells))[0].record }
+
+test "a row has a record only if its four cells are filled" {
+  expect record_in("300x200+50+7,yes,0,150x100")
+    == Recipe { crop: rect(50, 7, 300, 200), transform: transform.flip, size: size(150, 100) }
+  expect record_in(",,,") is none
+  expect parse(catalog_of(["a,400,300,1,0,0,1,1,1,1"]))[0].record is none
+}
+
+test "a record may have any number up to the limit, even outside the picture" {
+  most = 2_147_483_647
+  expect record_in("{most}x{most}+{most}+{most},no,270,{most}x{most}") == Recipe {
+    crop: rect(most, most, most, most),
+    transform: transform.turn_left,
+    size: size(most, most),
+  }
+}
+
+test "a turn is spelled like any other number, and the rest may have leading zeros" {
+  turn = each("90", " 90\t", "+90", "090", "90.0")
+  expect record_in("01x02+03+{"0".repeat(30)}4,no,{turn},05x06") == record_in("1x2+3+4,no,90,5x6")
+}
+
+test "a record that's partly filled is refused" {
+  (cells, column) = each(
+    (",no,0,1x1", "made_crop"),
+    ("1x1+0+0,,0,1x1", "made_flip"),
+    ("1x1+0+0,no,,1x1", "made_turn"),
+    ("1x1+0+0,no,0,", "made_size"),
+    (",,, ", "made_crop"),
+  )
+  expect refusal(with_record(cells))
+    == "{column}: is empty, but the rest of the record isn't, on line 2"
+}
+
+test "a recorded crop has four numbers in plain digits, in range" {
+  crop = each(
+    "1x1",
+    "1x1+0",
+    "1x1+0+",
+    "1x1+0+0+0",
+    "x1+0+0",
+    "1X1+0+0",
+    "1x1x1+0+0",
+    "0x1+0+0",
+    "1x0+0+0",
+    "+1x1+0+0",
+    "1x1-0+0",
+    "1x1+0++0",
+    "1x1+-1+0",
+    " 1x1+0+0",
+    "1x1+0+0 ",
+    "1.0x1+0+0",
+    "2147483648x1+0+0",
+    "1x1+2147483648+0",
+    "1x1+0+2147483648",
+    "1x1+0+18446744073709551616",
+  )
+  expect refusal(with_record("{crop},no,0,1x1"))
+    == "made_crop: must be WIDTHxHEIGHT+X+Y, with sides from 1 and nothing above 2147483647, on line 2"
+}
+
+test "a recorded flip, turn or size in any other form is refused" {
+  for flip in ["Yes", "true", "1", " no"] {
+    expect refusal(with_record("1x1+0+0,{flip},0,1x1")) == "made_flip: must be yes or no, on line 2"
+  }
+
+  for turn in ["1", "45", "-90", "360", "90.5", "90.000", "left"] {
+    expect refusal(with_record("1x1+0+0,no,{turn},1x1"))
+      == "made_turn: must be 0, 90, 180 or 270, on line 2"
+  }
+
+  for sides in ["1", "1x", "0x1", "1x0", "1x+1", "1x1.0", "1 x1", "1x1+0+0", "1x2147483648"] {
+    expect refusal(with_record("1x1+0+0,no,0,{sides}"))
+      == "made_size: must be WIDTHxHEIGHT, with sides from 1 to 2147483647, on line 2"
+  }
+}
+
+test "a header with any column of a record needs all four, once each" {
+  column = each("made_crop", "made_flip", "made_turn", "made_size")
+  header = recorded_catalog_of([]).trim_end()
+  expect refusal(header.replace(",{column}", "")) == "there's no column {column}"
+  expect refusal("{header},{column}") == "two columns are named {column}, on line 1"
+  expect refusal("{catalog_of([]).trim_end()},{column}").starts_with("there's no column made_")
 }

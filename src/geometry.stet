@@ -4,7 +4,7 @@
 pub const max_side = 2_147_483_647
 
 pub type Side = Int where 1 <= it <= max_side
-pub type Offset = Int where 0 <= it < max_side
+pub type Offset = Int where 0 <= it <= max_side
 
 pub data Dimensions { width: Side, height: Side }
 pub data Rect { x: Offset, y: Offset, width: Side, height: Side }

@@ -20,6 +20,13 @@ pub fn catalog_of(rows: [Text]) -> Text {
   text
 }
 
+// A catalog with these rows, which end with the four cells of a record.
+pub fn recorded_catalog_of(rows: [Text]) -> Text {
+  var text = "{catalog_of([]).trim_end()},made_crop,made_flip,made_turn,made_size\n"
+  for row in rows { text.add("{row}\n") }
+  text
+}
+
 // Makes a valid picture from any generated values, by folding `seed` into the upright picture.
 pub fn generated_picture(upright: Dimensions, orientation: Orientation, seed: Rect) -> Picture {
   x = seed.x % upright.width

@@ -1,7 +1,7 @@
 // These tests run the real main, and the real Go module, on a simulated machine.
 import server/scenarios { CommandResult, run_command, start_command }
 import ./geometry { Rect }
-import ./helpers { catalog_of, generated_picture, size }
+import ./helpers { catalog_of, generated_picture, recorded_catalog_of, size }
 import ./model
 import ./picture { Orientation }
 
@@ -62,6 +62,16 @@ test "nothing is printed if any row is bad" with scenarios {
         exit_code: 1,
         stderr: "thumbcrop: orientation: must be 1 to 8, on line 7\n",
       }
+  })
+}
+
+test "a bad record is a mistake for every command" with scenarios {
+  input = recorded_catalog_of(["a.jpg,400,300,1,0,0,100,100,100,100,300x300+0+0,no,0,"])
+  with_tool(() => {
+    expect run_command(each("crops -", "stale -"), input: input) == CommandResult {
+      exit_code: 1,
+      stderr: "thumbcrop: made_size: is empty, but the rest of the record isn't, on line 2\n",
+    }
   })
 }
 

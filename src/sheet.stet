@@ -70,7 +70,7 @@ pub fn number(header: [Text], row: [Text], column: Str, least: Int, most: Int) -
 }
 
 // Reads 400, and also 400.0, which some programs write. But 400.000 may mean 400 thousand.
-fn whole_number(text: Str) -> Int? {
+pub fn whole_number(text: Str) -> Int? {
   claim if text.to_int() is some(plain) { result == plain }
 
   (whole, fraction) = text.trim_chars(padding).cut('.')
