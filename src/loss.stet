@@ -18,6 +18,20 @@ pub fn of(picture: Picture, crop: Rect) -> Loss {
   Loss { lost: mark.area() - kept, marked: mark.area() }
 }
 
+// What a stored thumbnail lost. If its crop isn't inside the picture, it was cut from one that has
+// since been replaced, and shows none of this one's mark.
+pub fn of_stored(picture: Picture, crop: Rect) -> Loss {
+  spec marked = picture.mark.width * picture.mark.height
+  claim if picture.stored.holds(crop) {
+    result == of(picture, crop)
+  } else {
+    result.lost == marked and result.marked == marked
+  }
+
+  if picture.stored.holds(crop) { return of(picture, crop) }
+  Loss { lost: picture.mark.area(), marked: picture.mark.area() }
+}
+
 // Compares the shares exactly, however close they are.
 pub fn Loss.is_worse_than(self, other: Loss) -> Bool {
   i128(@lost) * other.marked > i128(other.lost) * @marked

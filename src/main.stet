@@ -42,7 +42,7 @@ spec fn is_whole_catalog(thumbnails: [Thumbnail], file: cli.FileOrDash) -> Bool 
 }
 
 fn make_report(command: Command) -> Text {
-  // Both reports are about the whole catalog, and `stale` ranks it by the old module's crops.
+  // Both reports are about the whole catalog, and `stale` ranks it by how it was made.
   claim if succeeds {
     any plan_thumbnails returned thumbnails {
       match command {
@@ -63,7 +63,7 @@ fn make_report(command: Command) -> Text {
 
 spec fn is_stale_report(text: Str, thumbnails: [Thumbnail]) -> Bool {
   any regeneration.compare_all returned comparisons {
-    regeneration.has_each_with_old_crop(comparisons, thumbnails)
+    regeneration.has_each_as_made(comparisons, thumbnails)
       and text == report.stale(regeneration.rank(comparisons))
   }
 }

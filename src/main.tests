@@ -1,9 +1,10 @@
 // These tests run the real main, and the real Go module, on a simulated machine.
 import server/scenarios { CommandResult, run_command, start_command }
 import ./geometry { Rect }
-import ./helpers { catalog_of, generated_picture, recorded_catalog_of, size }
+import ./helpers { catalog_of, generated_picture, recorded_catalog_of, rect, size }
 import ./model
 import ./picture { Orientation }
+import ./transform { QuarterTurns }
 
 const photos = catalog_of([
   "harbor.jpg,4000,3000,1,2900,1200,600,500,200,200",
@@ -42,6 +43,29 @@ test "stale lists the changed thumbnails, worst first" with scenarios {
     """
   with_tool(() => {
     expect run_command("stale photos.csv") == CommandResult { stdout: expected }
+  })
+}
+
+test "stale compares a row's record with how it would be made today" with scenarios {
+  input = recorded_catalog_of([
+    "done.jpg,400,300,3,0,100,100,100,100,100,300x300+100+0,no,180.0,100x100",
+    "resized.jpg,400,300,1,150,100,100,100,200,200,300x300+50+0,no,0,100x100",
+    "moved.jpg,400,300,1,250,100,100,100,100,100,300x300+0+0,no,0,100x100",
+    "turned.jpg,400,300,3,150,100,100,100,100,100,300x300+50+0,no,0,100x100",
+    "never.jpg,400,300,3,0,100,125,100,100,100,,,,",
+    "replaced.jpg,400,300,1,0,0,100,100,100,100,600x600+0+0,no,0,100x100",
+  ])
+  expected = """
+    name,size,old_crop,old_lost_percent,new_crop,new_lost_percent
+    replaced.jpg,100x100,,100.00,300x300+0+0,0.00
+    never.jpg,100x100,300x300+0+0,80.00,300x300+100+0,0.00
+    moved.jpg,100x100,300x300+0+0,50.00,300x300+100+0,0.00
+    resized.jpg,200x200,300x300+50+0,0.00,300x300+50+0,0.00
+    turned.jpg,100x100,300x300+50+0,0.00,300x300+50+0,0.00
+
+    """
+  with_tool(() => {
+    expect run_command("stale -", input: input) == CommandResult { stdout: expected }
   })
 }
 
@@ -102,22 +126,63 @@ data Draw {
   box: (SmallSide, SmallSide),
 }
 
-test "both commands match a model that moves real pixels" (draws: List<Draw>) with scenarios {
-  var cases = List<model.Case>()
-  for index, draw in draws {
-    upright = size(draw.upright.0, draw.upright.1)
-    mark = generated_picture(upright, draw.orientation, draw.seed).mark
-    box = size(draw.box.0, draw.box.1)
-    cases.push(model.Case {
-      name: "{index}.jpg",
-      upright,
-      orientation: draw.orientation,
-      mark,
-      box,
-    })
-  }
+fn Draw.case(self, name: Str) -> model.Case {
+  upright = size(@upright.0, @upright.1)
+  mark = generated_picture(upright, @orientation, @seed).mark
+  model.Case { name, upright, orientation: @orientation, mark, box: size(@box.0, @box.1) }
+}
 
+test "both commands match a model that moves real pixels" (draws: List<Draw>) with scenarios {
+  cases = List.filled_by(draws.size, index => draws[index].case("{index}.jpg"))
   input = catalog_of(cases.map(case => case.row()))
+  crops = model.crops(cases)
+  stale = model.stale(cases)
+  with_tool(() => {
+    expect run_command("crops -", input: input) == CommandResult { stdout: crops }
+    expect run_command("stale -", input: input) == CommandResult { stdout: stale }
+  })
+}
+
+// What happened to a row. A record that's wholly random would hardly ever be nearly right.
+type History =
+  | never_recorded
+  | up_to_date
+  | mark_moved(Rect)
+  | other_crop(SmallSide, SmallSide, SmallSide, SmallSide)
+  | any_crop(Rect)
+  | other_way_up(Bool, QuarterTurns)
+  | other_size(SmallSide, SmallSide)
+
+fn History.record(self, draw: Draw) -> model.Made? {
+  today = draw.case("").today()
+  match self {
+    :never_recorded => none
+    :up_to_date => today
+    :mark_moved(seed) => Draw { ..draw, seed }.case("").today()
+    :other_crop(x, y, width, height) => model.Made {
+      ..today,
+      crop: rect(x - 1, y - 1, width, height),
+    }
+    :any_crop(crop) => model.Made { ..today, crop }
+    :other_way_up(is_flipped, turns) => model.Made {
+      ..today,
+      flip_and_turn: "{if is_flipped { "yes" } else { "no" }},{90 * turns}",
+    }
+    :other_size(width, height) => model.Made { ..today, size: size(width, height) }
+  }
+}
+
+fn recorded_cases(draws: [(Draw, History)]) -> List<model.Case> {
+  List.filled_by(draws.size, index => {
+    (draw, history) = draws[index]
+    model.Case { ..draw.case("{index}.jpg"), record: history.record(draw) }
+  })
+}
+
+test "with records, the reports still match the model" (draws: List<(Draw, History)>)
+    with scenarios {
+  cases = recorded_cases(draws)
+  input = recorded_catalog_of(cases.map(case => case.row_with_record()))
   crops = model.crops(cases)
   stale = model.stale(cases)
   with_tool(() => {

@@ -5,7 +5,17 @@ import ./helpers { rect, size }
 import ./legacy { Legacy, Source }
 
 // One row of a catalog. `upright` has to be small.
-pub data Case { name: Text, upright: Dimensions, orientation: Int, mark: Rect, box: Dimensions }
+pub data Case {
+  name: Text,
+  upright: Dimensions,
+  orientation: Int,
+  mark: Rect,
+  box: Dimensions,
+  record: Made? = none,
+}
+
+// How a thumbnail is made. `flip_and_turn` is two cells, such as "no,90".
+pub data Made { crop: Rect, flip_and_turn: Text, size: Dimensions }
 
 // Rows of pixels. Each pixel holds the (x, y) at which it's seen when the picture is upright.
 type Grid = List<List<(Int, Int)>>
@@ -104,9 +114,24 @@ fn Case.new_crop(self) -> Rect {
   rect(left, top, right - left + 1, bottom - top + 1)
 }
 
+pub fn Case.today(self) -> Made {
+  Made { crop: @new_crop(), flip_and_turn: flip_and_turn(@orientation), size: @size() }
+}
+
+fn Case.made(self) -> Made { @record else Made { ..@today(), crop: @old_crop() } }
+
+fn Case.is_inside(self, crop: Rect) -> Bool {
+  everything = @stored_places(rect(0, 0, @upright.width, @upright.height))
+  everything.count(((x, y)) => covers(crop, x, y)) == crop.width * crop.height
+}
+
+fn Case.kept(self, crop: Rect) -> Int {
+  if @is_inside(crop) { @stored_places(@mark).count(((x, y)) => covers(crop, x, y)) } else { 0 }
+}
+
 fn Case.lost_per_10_000(self, crop: Rect) -> F64 {
-  marked = @stored_places(@mark)
-  F64(10_000 * marked.count(((x, y)) => not covers(crop, x, y))) / F64(marked.size)
+  marked = @stored_places(@mark).size
+  F64(10_000 * (marked - @kept(crop))) / F64(marked)
 }
 
 fn crop_text(crop: Rect) -> Text { "{crop.width}x{crop.height}+{crop.x}+{crop.y}" }
@@ -118,6 +143,12 @@ pub fn Case.row(self) -> Text {
   mark = "{@mark.x},{@mark.y},{@mark.width},{@mark.height}"
   "{@name},{stored.width},{stored.height},{@orientation},{mark},{@box.width},{@box.height}"
 }
+
+fn Made.cells(self) -> Text {
+  "{crop_text(@crop)},{@flip_and_turn},{@size.width}x{@size.height}"
+}
+
+pub fn Case.row_with_record(self) -> Text { "{@row()},{@record?.cells() else ",,,"}" }
 
 pub fn crops(cases: [Case]) -> Text {
   var text = "name,crop,flip,turn,size,lost_percent\n"
@@ -132,10 +163,11 @@ pub fn crops(cases: [Case]) -> Text {
 
 pub fn stale(cases: [Case]) -> Text {
   var text = "name,size,old_crop,old_lost_percent,new_crop,new_lost_percent\n"
-  for case in cases.sorted_by(each => -each.lost_per_10_000(each.old_crop())) {
-    (before, after) = (case.old_crop(), case.new_crop())
-    if before == after { continue }
-    text.add("{case.name},{case.size_text()},{crop_text(before)},{case.loss_text(before)},")
+  for case in cases.sorted_by(each => -each.lost_per_10_000(each.made().crop)) {
+    if case.made() == case.today() { continue }
+    (before, after) = (case.made().crop, case.new_crop())
+    old_crop = if case.is_inside(before) { crop_text(before) } else { "" }
+    text.add("{case.name},{case.size_text()},{old_crop},{case.loss_text(before)},")
     text.add("{crop_text(after)},{case.loss_text(after)}\n")
   }
 

@@ -1,45 +1,44 @@
-// Compares the stored crops with the new ones, and ranks the thumbnails that need to be made again.
+// Compares the stored thumbnails with today's, and ranks those that need to be made again.
 
-import ./geometry { Rect }
 import ./loss { Loss }
+import ./recipe { Recipe }
 import ./thumbnail { Thumbnail }
 
-// The size is kept and the picture is the same, so only the crop can differ.
+// `made` is how the stored thumbnail was made, and `old_loss` is what that lost of today's mark.
 pub type Comparison {
   pub readonly thumbnail: Thumbnail,
-  pub readonly old_crop: Rect,
+  pub readonly made: Recipe,
   pub readonly old_loss: Loss,
 }
-  claim @thumbnail.picture.stored.holds(@old_crop)
-  claim @old_loss == loss.of(@thumbnail.picture, @old_crop)
+  claim @old_loss == loss.of_stored(@thumbnail.picture, @made.crop)
 
 pub fn compare_all(thumbnails: [Thumbnail]) -> List<Comparison> {
-  claim has_each_with_old_crop(result, thumbnails)
+  claim has_each_as_made(result, thumbnails)
 
   thumbnails.map(each => compare(each))
 }
 
-// Whether each thumbnail is there, in the same order, beside the crop that the old module gave.
-pub spec fn has_each_with_old_crop(comparisons: [Comparison], thumbnails: [Thumbnail]) -> Bool {
+// Whether each thumbnail is there, in the same order, beside how it was made.
+pub spec fn has_each_as_made(comparisons: [Comparison], thumbnails: [Thumbnail]) -> Bool {
   comparisons.size == thumbnails.size and every i, compared in comparisons {
-    compared.thumbnail == thumbnails[i] and compared.thumbnail.was_cut_as(compared.old_crop)
+    compared.thumbnail == thumbnails[i] and compared.thumbnail.was_made_as(compared.made)
   }
 }
 
 // Only this makes a Comparison, so a caller can't supply an old crop of its own.
 fn compare(take thumbnail: Thumbnail) -> Comparison {
-  claim result.thumbnail == old thumbnail and result.thumbnail.was_cut_as(result.old_crop)
+  claim result.thumbnail == old thumbnail and result.thumbnail.was_made_as(result.made)
 
-  old_crop = thumbnail.stored_crop()
-  old_loss = loss.of(thumbnail.picture, old_crop)
-  Comparison { thumbnail, old_crop, old_loss }
+  made = thumbnail.stored_recipe()
+  old_loss = loss.of_stored(thumbnail.picture, made.crop)
+  Comparison { thumbnail, made, old_loss }
 }
 
-// Returns those whose crop has changed, starting with the one that lost most of its marked area.
+// Returns those whose recipe has changed, starting with the one that lost most of its marked area.
 pub fn rank(comparisons: [Comparison]) -> List<Comparison> {
   // A thumbnail with identical geometry is never listed, and every other one is listed once.
-  claim every listed in result { listed.old_crop != listed.thumbnail.crop }
-  claim is_permutation(result, comparisons.filter(each => each.old_crop != each.thumbnail.crop))
+  claim every listed in result { listed.made != listed.thumbnail.recipe() }
+  claim is_permutation(result, comparisons.filter(each => each.made != each.thumbnail.recipe()))
 
   // No thumbnail lost a greater share than one that's above it.
   claim every below in 0..result.size {
@@ -52,11 +51,11 @@ pub fn rank(comparisons: [Comparison]) -> List<Comparison> {
   // Those that lost equal shares are in the order given.
   claim keeps_ties(
     result,
-    comparisons.filter(each => each.old_crop != each.thumbnail.crop),
+    comparisons.filter(each => each.made != each.thumbnail.recipe()),
     (a, b) => a.old_loss.lost * b.old_loss.marked > b.old_loss.lost * a.old_loss.marked,
   )
 
-  var changed = comparisons.filter(each => each.old_crop != each.thumbnail.crop)
+  var changed = comparisons.filter(each => each.made != each.thumbnail.recipe())
   changed.sort_with((a, b) => a.old_loss.is_worse_than(b.old_loss))
   changed
 }

@@ -1,5 +1,5 @@
 import ./catalog { Entry }
-import ./geometry { Dimensions, Offset, Side }
+import ./geometry { Dimensions, Offset, Rect, Side }
 import ./helpers { generated_picture, picture, rect, size }
 import ./picture as pictures { Picture }
 

@@ -100,16 +100,22 @@ pub fn stale(ranked: [Comparison]) -> Text {
 fn stale_row(comparison: Comparison) -> [Text; 6] {
   spec planned = comparison.thumbnail
   claim result[0] == planned.name and spells_size(result[1], planned.size)
-  claim spells_rect(result[2], comparison.old_crop)
-  claim spells_loss(result[3], planned.picture, comparison.old_crop)
+  spec cut = comparison.made.crop
+  claim if planned.picture.stored.holds(cut) {
+    spells_rect(result[2], cut) and spells_loss(result[3], planned.picture, cut)
+  } else {
+    result[2] == "" and result[3] == "{loss.Percent.units(10_000)}"
+  }
+
   claim spells_rect(result[4], planned.crop)
   claim spells_loss(result[5], planned.picture, planned.crop)
 
   thumbnail = comparison.thumbnail
+  old_crop = comparison.made.crop
   [
     thumbnail.name,
     dimensions_text(thumbnail.size),
-    rect_text(comparison.old_crop),
+    if thumbnail.picture.stored.holds(old_crop) { rect_text(old_crop) } else { "" },
     "{comparison.old_loss.percent()}",
     rect_text(thumbnail.crop),
     "{loss.of(thumbnail.picture, thumbnail.crop).percent()}",

@@ -5,12 +5,14 @@ import ./crop
 import ./geometry { Dimensions, Rect }
 import ./legacy { Legacy, Source }
 import ./picture { Picture }
+import ./recipe { Recipe }
 
 pub type Thumbnail {
   pub readonly name: Text,
   pub readonly picture: Picture,
   pub readonly size: Dimensions,
   pub readonly crop: Rect,
+  record: Recipe?,
 }
   // So all that's proved of `crop.choose` holds for every thumbnail.
   claim @crop == crop.choose(@picture, @size)
@@ -30,12 +32,27 @@ pub fn plan(entry: Entry) -> Thumbnail {
     picture: entry.picture,
     size,
     crop: crop.choose(entry.picture, size),
+    record: entry.record,
   }
 }
 
+// How it should be made today.
+pub fn Thumbnail.recipe(self) -> Recipe {
+  claim result.crop == @crop and result.size == @size
+
+  Recipe { crop: @crop, transform: picture.to_upright(@picture.orientation), size: @size }
+}
+
+// How the stored thumbnail was made. The old module only ever got the crop wrong.
+pub fn Thumbnail.stored_recipe(self) -> Recipe {
+  claim @was_made_as(result)
+
+  @record else Recipe { ..@recipe(), crop: @stored_crop() }
+}
+
 // Asks the old module how the stored thumbnail was cut.
-pub fn Thumbnail.stored_crop(self) -> Rect {
-  claim @was_cut_as(result)
+fn Thumbnail.stored_crop(self) -> Rect {
+  claim @was_cut_as(result) and @picture.stored.holds(result)
 
   old_crop = Legacy.crop(source_of(@picture), @size)
   if not @picture.stored.holds(old_crop) { panic("the old module's crop is outside the picture") }
@@ -52,17 +69,32 @@ pub spec fn are_planned_for(thumbnails: [Thumbnail], entries: [Entry]) -> Bool {
     and every i, planned in thumbnails { planned.is_planned_for(entries[i]) }
 }
 
-// Whether this has the entry's name and picture, and the size that the old module chose for it.
+// Whether this has the entry's name, picture and record, and the size that the old module chose for
+// it.
 spec fn Thumbnail.is_planned_for(self, entry: Entry) -> Bool {
   @name == entry.name
     and @picture == entry.picture
+    and @record == entry.record
     and any Legacy.output_size(source, box) returned size {
       is_source_of(source, entry.picture) and box == entry.box and @size == size
     }
 }
 
+// Whether this is the thumbnail's record, or else the old module's crop with the rest as it should
+// be.
+pub spec fn Thumbnail.was_made_as(self, made: Recipe) -> Bool {
+  if @record is some(recorded) {
+    made == recorded
+  } else {
+    @was_cut_as(made.crop)
+      and @picture.stored.holds(made.crop)
+      and made.transform == @recipe().transform
+      and made.size == @size
+  }
+}
+
 // Whether the old module gave this crop, when it was asked about this picture and size.
-pub spec fn Thumbnail.was_cut_as(self, old_crop: Rect) -> Bool {
+spec fn Thumbnail.was_cut_as(self, old_crop: Rect) -> Bool {
   any Legacy.crop(source, size) returned answer {
     is_source_of(source, @picture) and size == @size and old_crop == answer
   }
