@@ -1,5 +1,6 @@
 // thumbcrop crops CATALOG
 // thumbcrop stale CATALOG
+// thumbcrop batch CATALOG [--limit N] [--gains-only]
 must only panic explicitly
 
 import cli
@@ -14,8 +15,32 @@ import ./thumbnail { Thumbnail }
 type Command =
   | crops(catalog: cli.FileOrDash)  // print how to make every thumbnail
   | stale(catalog: cli.FileOrDash)  // list the thumbnails to make again, worst first
+  // print how to make those thumbnails, in that order
+  | batch(catalog: cli.FileOrDash, BatchOptions)
+
+data BatchOptions {
+  limit: Limit?,     // print only the first N
+  gains_only: Bool,  // leave out those that would be no better
+}
 
 Command is cli.Cli
+BatchOptions is cli.Cli { limit as "--limit N" }
+
+// An Int would refuse a number that's too long for it, though any whole number from 1 will do.
+data Limit { count: Size }
+
+Limit is Shown {
+  fn text(self) -> Text { "{@count}" }
+}
+
+Limit is FromText {
+  misfit = "must be a whole number from 1"
+
+  fn read(text: Str) -> Limit? {
+    count = try text.bytes.parse_size_clamped()  // No list is as long as the largest Size.
+    if count >= 1 { Limit { count } } else { none }
+  }
+}
 
 // The ways that a run can fail. Each one holds the message for the user.
 type Failure = invalid_catalog(Text) | read_failed(Text) | write_failed(Text)
@@ -42,12 +67,14 @@ spec fn is_whole_catalog(thumbnails: [Thumbnail], file: cli.FileOrDash) -> Bool 
 }
 
 fn make_report(command: Command) -> Text {
-  // Both reports are about the whole catalog, and `stale` ranks it by how it was made.
+  // Each report is about the whole catalog, and `batch` picks from what `stale` lists.
   claim if succeeds {
     any plan_thumbnails returned thumbnails {
       match command {
         :crops(file) => is_whole_catalog(thumbnails, file) and result == report.crops(thumbnails)
         :stale(file) => is_whole_catalog(thumbnails, file) and is_stale_report(result, thumbnails)
+        :batch(file, options) =>
+          is_whole_catalog(thumbnails, file) and is_batch_report(result, thumbnails, options)
       }
     }
   }
@@ -58,6 +85,10 @@ fn make_report(command: Command) -> Text {
   match command {
     :crops(file) => report.crops(plan_thumbnails(file))
     :stale(file) => report.stale(regeneration.rank(regeneration.compare_all(plan_thumbnails(file))))
+    :batch(file, options) => {
+      ranked = regeneration.rank(regeneration.compare_all(plan_thumbnails(file)))
+      report.batch(regeneration.batch(ranked, options.gains_only, options.limit?.count))
+    }
   }
 }
 
@@ -65,6 +96,14 @@ spec fn is_stale_report(text: Str, thumbnails: [Thumbnail]) -> Bool {
   any regeneration.compare_all returned comparisons {
     regeneration.has_each_as_made(comparisons, thumbnails)
       and text == report.stale(regeneration.rank(comparisons))
+  }
+}
+
+spec fn is_batch_report(text: Str, thumbnails: [Thumbnail], options: BatchOptions) -> Bool {
+  any regeneration.compare_all returned comparisons {
+    ranked = regeneration.rank(comparisons)
+    regeneration.has_each_as_made(comparisons, thumbnails)
+      and text == report.batch(regeneration.batch(ranked, options.gains_only, options.limit?.count))
   }
 }
 

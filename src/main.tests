@@ -76,10 +76,66 @@ test "with nothing to make again, stale prints just the header" with scenarios {
   })
 }
 
+const repeated_names = catalog_of([
+  "a.jpg,400,300,1,0,0,100,100,100,100",
+  "",
+  "b.jpg,400,300,3,50,100,100,100,100,100",
+  "b.jpg,400,300,3,50,100,100,100,100,200",
+  "c.jpg,400,300,8,100,0,100,100,100,100",
+])
+
+test "batch numbers the thumbnails and not the lines, and stops at its limit" with scenarios {
+  first_two = """
+    row,name,crop,flip,turn,size
+    3,b.jpg,150x300+225+0,no,180,100x200
+    4,c.jpg,300x300+100+0,no,270,100x100
+
+    """
+  all = first_two + "2,b.jpg,300x300+100+0,no,180,100x100\n"
+  with_tool(() => {
+    expect run_command("batch - --limit 2", input: repeated_names)
+      == CommandResult { stdout: first_two }
+    for options in ["", " --limit 3", " --limit 4", " --limit {"9".repeat(30)}"] {
+      expect run_command("batch -{options}", input: repeated_names) == CommandResult { stdout: all }
+    }
+  })
+}
+
+test "batch leaves out what gains nothing before it counts to its limit" with scenarios {
+  input = recorded_catalog_of([
+    "wide.jpg,400,300,3,0,100,380,100,100,100,,,,",
+    "shifted.jpg,400,300,3,120,100,100,100,100,100,,,,",
+    "resized.jpg,400,300,1,150,100,100,100,200,200,300x300+50+0,no,0,100x100",
+    "cut.jpg,400,300,2,90,100,100,100,100,100,300x300+0+0,yes,0,100x100",
+    "edge.jpg,400,300,3,0,100,125,100,100,100,,,,",
+    "turned.jpg,400,300,3,150,100,100,100,100,100,300x300+50+0,no,0,100x100",
+  ])
+  expected = """
+    row,name,crop,flip,turn,size
+    5,edge.jpg,300x300+100+0,no,180,100x100
+    4,cut.jpg,300x300+100+0,yes,0,100x100
+    3,resized.jpg,300x300+50+0,no,0,200x200
+
+    """
+  with_tool(() => {
+    expect run_command("batch - --gains-only --limit 3", input: input)
+      == CommandResult { stdout: expected }
+  })
+}
+
+test "a limit has to be a whole number from 1" with scenarios {
+  with_tool(() => {
+    for limit in ["0", "00", "-1", "1.5", "2.0", "ten", ""] {
+      ended = run_command("batch - --limit {limit}".trim_end(), input: repeated_names)
+      expect ended.exit_code == 2 and ended.stdout == "" and ended.stderr.contains("--limit")
+    }
+  })
+}
+
 test "nothing is printed if any row is bad" with scenarios {
   with_tool(() => {
     expect run_command(
-      "{each("crops", "stale")} -",
+      "{each("crops", "stale", "batch")} -",
       input: photos + "last.jpg,10,10,0,0,0,1,1,5,5\n",
     )
       == CommandResult {
@@ -92,7 +148,7 @@ test "nothing is printed if any row is bad" with scenarios {
 test "a bad record is a mistake for every command" with scenarios {
   input = recorded_catalog_of(["a.jpg,400,300,1,0,0,100,100,100,100,300x300+0+0,no,0,"])
   with_tool(() => {
-    expect run_command(each("crops -", "stale -"), input: input) == CommandResult {
+    expect run_command(each("crops -", "stale -", "batch -"), input: input) == CommandResult {
       exit_code: 1,
       stderr: "thumbcrop: made_size: is empty, but the rest of the record isn't, on line 2\n",
     }
@@ -188,5 +244,23 @@ test "with records, the reports still match the model" (draws: List<(Draw, Histo
   with_tool(() => {
     expect run_command("crops -", input: input) == CommandResult { stdout: crops }
     expect run_command("stale -", input: input) == CommandResult { stdout: stale }
+  })
+}
+
+fn batch_command(gains_only: Bool, limit: SmallSide?) -> Text {
+  var command = "batch -"
+  if gains_only { command.add(" --gains-only") }
+  if limit is some(most) { command.add(" --limit {most}") }
+  command
+}
+
+test "batch matches the model" (draws: List<(Draw, History)>, gains_only: Bool, limit: SmallSide?)
+    with scenarios {
+  cases = recorded_cases(draws)
+  input = recorded_catalog_of(cases.map(case => case.row_with_record()))
+  batch = model.batch(cases, model.chosen(cases, gains_only, limit))
+  with_tool(() => {
+    expect run_command(batch_command(gains_only, limit), input: input)
+      == CommandResult { stdout: batch }
   })
 }

@@ -1,4 +1,4 @@
-// A slow model of both commands, which moves and counts real pixels. It shares no geometry with the
+// A slow model of the reports, which moves and counts real pixels. It shares no geometry with the
 // program, and only asks the old module what it would have done.
 import ./geometry { Dimensions, Rect }
 import ./helpers { rect, size }
@@ -161,14 +161,49 @@ pub fn crops(cases: [Case]) -> Text {
   text
 }
 
+// The places of the cases that should be made again, worst first.
+fn listed(cases: [Case]) -> List<Int> {
+  List
+    .filled_by(cases.size, index => index)
+    .filter(index => cases[index].made() != cases[index].today())
+    .sorted_by(index => -cases[index].lost_per_10_000(cases[index].made().crop))
+}
+
 pub fn stale(cases: [Case]) -> Text {
   var text = "name,size,old_crop,old_lost_percent,new_crop,new_lost_percent\n"
-  for case in cases.sorted_by(each => -each.lost_per_10_000(each.made().crop)) {
-    if case.made() == case.today() { continue }
+  for index in listed(cases) {
+    case = cases[index]
     (before, after) = (case.made().crop, case.new_crop())
     old_crop = if case.is_inside(before) { crop_text(before) } else { "" }
     text.add("{case.name},{case.size_text()},{old_crop},{case.loss_text(before)},")
     text.add("{crop_text(after)},{case.loss_text(after)}\n")
+  }
+
+  text
+}
+
+// The places of the cases that `batch` should print, in its order.
+pub fn chosen(cases: [Case], gains_only: Bool, limit: Int?) -> List<Int> {
+  var places = List<Int>()
+  for index in listed(cases) {
+    if limit == places.size { break }
+    case = cases[index]
+    (before, after) = (case.made(), case.today())
+    is_otherwise_right = before.flip_and_turn == after.flip_and_turn and before.size == after.size
+    if gains_only and is_otherwise_right and case.kept(after.crop) <= case.kept(before.crop) {
+      continue
+    }
+
+    places.push(index)
+  }
+
+  places
+}
+
+pub fn batch(cases: [Case], places: [Int]) -> Text {
+  var text = "row,name,crop,flip,turn,size\n"
+  for index in places {
+    text.add("{index + 1},{cases[index].name},{cases[index].today().cells()}\n")
   }
 
   text

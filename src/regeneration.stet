@@ -6,6 +6,7 @@ import ./thumbnail { Thumbnail }
 
 // `made` is how the stored thumbnail was made, and `old_loss` is what that lost of today's mark.
 pub type Comparison {
+  pub readonly row: Int,  // The catalog's first thumbnail is 1.
   pub readonly thumbnail: Thumbnail,
   pub readonly made: Recipe,
   pub readonly old_loss: Loss,
@@ -15,23 +16,26 @@ pub type Comparison {
 pub fn compare_all(thumbnails: [Thumbnail]) -> List<Comparison> {
   claim has_each_as_made(result, thumbnails)
 
-  thumbnails.map(each => compare(each))
+  List.filled_by(thumbnails.size, index => compare(index + 1, thumbnails[index]))
 }
 
-// Whether each thumbnail is there, in the same order, beside how it was made.
+// Whether each thumbnail is there, in the same order, with its row and how it was made.
 pub spec fn has_each_as_made(comparisons: [Comparison], thumbnails: [Thumbnail]) -> Bool {
   comparisons.size == thumbnails.size and every i, compared in comparisons {
-    compared.thumbnail == thumbnails[i] and compared.thumbnail.was_made_as(compared.made)
+    compared.row == i + 1
+      and compared.thumbnail == thumbnails[i]
+      and compared.thumbnail.was_made_as(compared.made)
   }
 }
 
 // Only this makes a Comparison, so a caller can't supply an old crop of its own.
-fn compare(take thumbnail: Thumbnail) -> Comparison {
+fn compare(row: Int, take thumbnail: Thumbnail) -> Comparison {
+  claim result.row == row
   claim result.thumbnail == old thumbnail and result.thumbnail.was_made_as(result.made)
 
   made = thumbnail.stored_recipe()
   old_loss = loss.of_stored(thumbnail.picture, made.crop)
-  Comparison { thumbnail, made, old_loss }
+  Comparison { row, thumbnail, made, old_loss }
 }
 
 // Returns those whose recipe has changed, starting with the one that lost most of its marked area.
@@ -58,4 +62,40 @@ pub fn rank(comparisons: [Comparison]) -> List<Comparison> {
   var changed = comparisons.filter(each => each.made != each.thumbnail.recipe())
   changed.sort_with((a, b) => a.old_loss.is_worse_than(b.old_loss))
   changed
+}
+
+// Whether making it again would mend its flip, turn or size, or keep more of its marked area.
+fn Comparison.is_gain(self) -> Bool {
+  claim result != gains_nothing(self)
+
+  today = @thumbnail.recipe()
+  @made.transform != today.transform
+    or @made.size != today.size
+    or @old_loss.is_worse_than(loss.of(@thumbnail.picture, today.crop))
+}
+
+// The ticket's words for what `--gains-only` leaves out. It counts pixels, and not shares.
+spec fn gains_nothing(compared: Comparison) -> Bool {
+  photo = compared.thumbnail.picture
+  marked = photo.mark.width * photo.mark.height
+  new_kept = marked - loss.of(photo, compared.thumbnail.crop).lost
+  old_kept = if photo.stored.holds(compared.made.crop) {
+    marked - loss.of(photo, compared.made.crop).lost
+  } else {
+    0
+  }
+
+  compared.made.transform == compared.thumbnail.recipe().transform
+    and compared.made.size == compared.thumbnail.size
+    and new_kept <= old_kept
+}
+
+// Picks the next ones to make from the ranked list, and keeps their order.
+pub fn batch(ranked: [Comparison], gains_only: Bool, limit: Size?) -> List<Comparison> {
+  spec wanted = ranked.filter(each => not (gains_only and gains_nothing(each)))
+  claim result == if limit is some(most) and most < wanted.size { wanted[..most] } else { wanted }
+
+  var chosen = ranked.filter(each => not gains_only or each.is_gain())
+  if limit is some(most) { chosen.truncate(most) }
+  chosen
 }

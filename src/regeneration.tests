@@ -2,9 +2,10 @@ import ./catalog { Entry }
 import ./geometry { Dimensions, Offset, Rect, Side }
 import ./helpers { generated_picture, picture, rect, size }
 import ./picture as pictures { Picture }
+import ./transform { Transform }
 
 fn with_old_module(name: Str, photo: Picture, box: Dimensions) -> Comparison {
-  compare(thumbnail.plan(Entry { name, picture: photo, box }))
+  compare(1, thumbnail.plan(Entry { name, picture: photo, box }))
 }
 
 // A square from an upside-down picture of 400 by 100, which is marked from `x` to `x + width`.
@@ -54,4 +55,30 @@ test "nothing is listed for the two orientations that the old module gets right"
 ) {
   photo = generated_picture(upright, each(1, 5), seed)
   expect names([with_old_module("right", photo, box)]).is_empty()
+}
+
+// Today's recipe is 100x100+50+0, unturned, at 50x50. It keeps half of the mark, as any square
+// could.
+fn recorded(crop: Rect, way_up: Transform, sides: Dimensions) -> Comparison {
+  photo = picture(size(400, 100), 1, rect(0, 0, 200, 100))
+  record = Recipe { crop, transform: way_up, size: sides }
+  compare(1, thumbnail.plan(Entry { name: "a", picture: photo, box: size(50, 50), record }))
+}
+
+test "a crop that keeps as much of the mark as today's, or more, is listed but is no gain" {
+  crop = each(rect(0, 0, 100, 100), rect(0, 0, 400, 100))
+  ranked = rank([recorded(crop, transform.unchanged, size(50, 50))])
+  expect batch(ranked, false, none).size == 1
+  expect batch(ranked, true, none).is_empty()
+}
+
+test "one more column of the mark, a replaced picture, or a wrong flip, turn or size is a gain" {
+  compared = each(
+    recorded(rect(101, 0, 100, 100), transform.unchanged, size(50, 50)),
+    recorded(rect(0, 0, 401, 100), transform.unchanged, size(50, 50)),
+    recorded(rect(0, 0, 400, 100), transform.flip, size(50, 50)),
+    recorded(rect(0, 0, 400, 100), transform.turn_over, size(50, 50)),
+    recorded(rect(0, 0, 400, 100), transform.unchanged, size(50, 51)),
+  )
+  expect batch(rank([compared]), true, none).size == 1
 }

@@ -14,6 +14,8 @@ const stale_header: [Text; 6] = [
   "name", "size", "old_crop", "old_lost_percent", "new_crop", "new_lost_percent",
 ]
 
+const batch_header: [Text; 6] = ["row", "name", "crop", "flip", "turn", "size"]
+
 // Says how to make each thumbnail: cut out the crop, flip it, turn it, and scale it to the size.
 pub fn crops(thumbnails: [Thumbnail]) -> Text {
   claim result == csv_line(crops_header) + thumbnails.flat_map(each => csv_line(crops_row(each)))
@@ -120,6 +122,24 @@ fn stale_row(comparison: Comparison) -> [Text; 6] {
     rect_text(thumbnail.crop),
     "{loss.of(thumbnail.picture, thumbnail.crop).percent()}",
   ]
+}
+
+// Says how to make each of these thumbnails again, in the order given.
+pub fn batch(chosen: [Comparison]) -> Text {
+  claim result == csv_line(batch_header) + chosen.flat_map(each => csv_line(batch_row(each)))
+
+  var out = csv.Writer.for_programs(',', line_ending: :lf)
+  out.write_row(batch_header)
+  for comparison in chosen { out.write_row(batch_row(comparison)) }
+  out.take_text()
+}
+
+fn batch_row(comparison: Comparison) -> [Text; 6] {
+  claim result[0] == "{comparison.row}"
+  claim every i in 0..5 { result[i + 1] == crops_row(comparison.thumbnail)[i] }
+
+  [name, cut, flip, turn, size, _] = crops_row(comparison.thumbnail)
+  ["{comparison.row}", name, cut, flip, turn, size]
 }
 
 fn dimensions_text(size: Dimensions) -> Text { "{size.width}x{size.height}" }
