@@ -27,6 +27,13 @@ pub fn recorded_catalog_of(rows: [Text]) -> Text {
   text
 }
 
+// A DONE file with these lines.
+pub fn done_of(lines: [Text]) -> Text {
+  var text = "row,name,crop,flip,turn,size\n"
+  for line in lines { text.add("{line}\n") }
+  text
+}
+
 // Makes a valid picture from any generated values, by folding `seed` into the upright picture.
 pub fn generated_picture(upright: Dimensions, orientation: Orientation, seed: Rect) -> Picture {
   x = seed.x % upright.width
