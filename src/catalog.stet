@@ -17,7 +17,7 @@ const columns: [Text; 10] = [
 ]
 
 // A catalog has all of these or none.
-const record_columns: recipe.Columns = ["made_crop", "made_flip", "made_turn", "made_size"]
+pub const record_columns: recipe.Columns = ["made_crop", "made_flip", "made_turn", "made_size"]
 
 pub fn parse(bytes: [u8]) -> List<Entry> {
   // There's an entry for every row below the header, in order, with that row's own values.

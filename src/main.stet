@@ -1,12 +1,15 @@
 // thumbcrop crops CATALOG
 // thumbcrop stale CATALOG
 // thumbcrop batch CATALOG [--limit N] [--gains-only]
+// thumbcrop record CATALOG DONE
 must only panic explicitly
 
 import cli
 import io
 import system
 import ./catalog
+import ./done
+import ./recording
 import ./regeneration
 import ./report
 import ./thumbnail { Thumbnail }
@@ -17,13 +20,18 @@ type Command =
   | stale(catalog: cli.FileOrDash)  // list the thumbnails to make again, worst first
   // print how to make those thumbnails, in that order
   | batch(catalog: cli.FileOrDash, BatchOptions)
+  | record(RecordFiles)  // print the catalog, with the lines in DONE as records
 
 data BatchOptions {
   limit: Limit?,     // print only the first N
   gains_only: Bool,  // leave out those that would be no better
 }
 
+data RecordFiles { catalog: cli.FileOrDash, done: cli.FileOrDash }
+  where catalog.file() is not none or done.file() is not none, "CATALOG and DONE can't both be -"
+
 Command is cli.Cli
+RecordFiles is cli.Cli { catalog as "CATALOG", done as "DONE" }
 BatchOptions is cli.Cli { limit as "--limit N" }
 
 // An Int would refuse a number that's too long for it, though any whole number from 1 will do.
@@ -43,14 +51,18 @@ Limit is FromText {
 }
 
 // The ways that a run can fail. Each one holds the message for the user.
-type Failure = invalid_catalog(Text) | read_failed(Text) | write_failed(Text)
+type Failure = invalid_catalog(Text) | invalid_done(Text) | read_failed(Text) | write_failed(Text)
+
+fn read_all(file: cli.FileOrDash) -> List<u8> {
+  io.reader_or_stdin(file.path()).read_all() catch e { fail Failure.read_failed("{e}") }
+}
 
 fn plan_thumbnails(file: cli.FileOrDash) -> List<Thumbnail> {
   claim if succeeds { is_whole_catalog(result, file) }
   claim if catalog.parse failed _ { fails :invalid_catalog(_) }
   claim if catalog.parse returned _ { succeeds }
 
-  bytes = io.reader_or_stdin(file.path()).read_all() catch e { fail Failure.read_failed("{e}") }
+  bytes = read_all(file)
   entries = catalog.parse(bytes) catch e { fail Failure.invalid_catalog(e.message) }
   thumbnail.plan_all(entries)
 }
@@ -66,6 +78,14 @@ spec fn is_whole_catalog(thumbnails: [Thumbnail], file: cli.FileOrDash) -> Bool 
   }
 }
 
+fn record_done(files: RecordFiles) -> Text {
+  catalog_bytes = read_all(files.catalog)
+  done_bytes = read_all(files.done)
+  entries = catalog.parse(catalog_bytes) catch e { fail Failure.invalid_catalog(e.message) }
+  records = done.parse(done_bytes, entries) catch e { fail Failure.invalid_done(e.message) }
+  recording.rewrite(catalog_bytes, records)
+}
+
 fn make_report(command: Command) -> Text {
   // Each report is about the whole catalog, and `batch` picks from what `stale` lists.
   claim if succeeds {
@@ -75,6 +95,7 @@ fn make_report(command: Command) -> Text {
         :stale(file) => is_whole_catalog(thumbnails, file) and is_stale_report(result, thumbnails)
         :batch(file, options) =>
           is_whole_catalog(thumbnails, file) and is_batch_report(result, thumbnails, options)
+        :record(_) => true
       }
     }
   }
@@ -89,6 +110,7 @@ fn make_report(command: Command) -> Text {
       ranked = regeneration.rank(regeneration.compare_all(plan_thumbnails(file)))
       report.batch(regeneration.batch(ranked, options.gains_only, options.limit?.count))
     }
+    :record(files) => record_done(files)
   }
 }
 
@@ -147,6 +169,7 @@ fn main() -> u8 {
   run(command) catch failure {
     return match failure {
       :invalid_catalog(message) => report_error(1, message)
+      :invalid_done(message) => report_error(1, "DONE: {message}")
       :read_failed(message) => report_error(2, message)
       :write_failed(message) => report_error(3, message)
     }

@@ -1,7 +1,7 @@
 // These tests run the real main, and the real Go module, on a simulated machine.
-import server/scenarios { CommandResult, run_command, start_command }
+import server/scenarios { CommandResult, run_command, start_command, write_file }
 import ./geometry { Rect }
-import ./helpers { catalog_of, generated_picture, recorded_catalog_of, rect, size }
+import ./helpers { catalog_of, done_of, generated_picture, recorded_catalog_of, rect, size }
 import ./model
 import ./picture { Orientation }
 import ./transform { QuarterTurns }
@@ -15,7 +15,12 @@ const photos = catalog_of([
 ])
 
 fn with_tool(scene: fn()) {
-  scenarios.run(main, autostart: false, files: [("photos.csv", photos)], scene)
+  scenarios.run(
+    main,
+    autostart: false,
+    files: [("photos.csv", photos), ("none.csv", done_of([]))],
+    scene,
+  )
 }
 
 test "crops says how to make each thumbnail" with scenarios {
@@ -132,6 +137,78 @@ test "a limit has to be a whole number from 1" with scenarios {
   })
 }
 
+test "record adds the four columns, and keeps every other cell's text" with scenarios {
+  before = """
+    id,name,width,height,orientation,mark_x,mark_y,mark_width,mark_height,box_width,box_height,id
+    007,"a, b.jpg",400.0,300,3,0,100,100,100,100,100,x
+
+    008,c.jpg,400,300,1,0,0,100,100,100,100,"say ""hi"""
+    009,c.jpg,400,300,8,100,0,100,100,100,100,
+
+    """
+  made = """
+    row,name,crop,flip,turn,size
+    3,c.jpg,300x300+100+0,no,270,100x100
+    1,"a, b.jpg",300x300+100+0,no,180,100x100
+
+    """
+  after = """
+    id,name,width,height,orientation,mark_x,mark_y,mark_width,mark_height,box_width,box_height,id,made_crop,made_flip,made_turn,made_size
+    007,"a, b.jpg",400.0,300,3,0,100,100,100,100,100,x,300x300+100+0,no,180,100x100
+    008,c.jpg,400,300,1,0,0,100,100,100,100,"say ""hi""",,,,
+    009,c.jpg,400,300,8,100,0,100,100,100,100,,300x300+100+0,no,270,100x100
+
+    """
+  with_tool(() => {
+    write_file("c.csv", before)
+    write_file("done.csv", made)
+    expect run_command("record c.csv done.csv") == CommandResult { stdout: after }
+    expect run_command("record - done.csv", input: before) == CommandResult { stdout: after }
+  })
+}
+
+test "record replaces a record where it is, and leaves the others as they're spelled"
+    with scenarios {
+  header = "made_size,made_turn,{catalog_of([]).trim_end()},made_flip,made_crop\n"
+  first = "100x100,180.0,a.jpg,400,300,3,0,100,100,100,100,100,no,300x300+100+0\n"
+  before = "50x50,0,b.jpg,400,300,2,300,100,100,100,100,100,no,300x300+50+0\n"
+  after = "100x100,0,b.jpg,400,300,2,300,100,100,100,100,100,yes,300x300+100+0\n"
+  made = "worker,size,turn,flip,crop,name,row\nw1,100x100,0,yes,300x300+100+0,b.jpg,2\n"
+  with_tool(() => {
+    write_file("c.csv", "{header}{first}{before}")
+    expect run_command("record c.csv -", input: made)
+      == CommandResult { stdout: "{header}{first}{after}" }
+  })
+}
+
+test "record spells a line as crops would, even if it's no longer right" with scenarios {
+  with_tool(() => {
+    write_file("c.csv", catalog_of(["a,9,9,1,0,0,1,1,1,1"]))
+    expect run_command("record c.csv -", input: done_of(["01,a,020x30+00+04,yes, +90.0,05x6"]))
+      == CommandResult { stdout: recorded_catalog_of(["a,9,9,1,0,0,1,1,1,1,20x30+0+4,yes,90,5x6"]) }
+  })
+}
+
+test "a mistake in DONE prints nothing, and says where it is" with scenarios {
+  made = done_of(["4,c.jpg,300x300+100+0,no,270,100x100", "1,b.jpg,300x300+100+0,no,180,100x100"])
+  with_tool(() => {
+    write_file("jobs.csv", made)
+    expect run_command("record - jobs.csv", input: repeated_names) == CommandResult {
+      exit_code: 1,
+      stderr: "thumbcrop: DONE: name: isn't the name of row 1 in the catalog, on line 3\n",
+    }
+  })
+}
+
+test "record needs two files that it can read, and only one can be standard input" with scenarios {
+  with_tool(() => {
+    for files in ["- -", "photos.csv", "photos.csv x", "x none.csv"] {
+      ended = run_command("record {files}", input: photos)
+      expect ended.exit_code == 2 and ended.stdout == ""
+    }
+  })
+}
+
 test "nothing is printed if any row is bad" with scenarios {
   with_tool(() => {
     expect run_command(
@@ -148,10 +225,11 @@ test "nothing is printed if any row is bad" with scenarios {
 test "a bad record is a mistake for every command" with scenarios {
   input = recorded_catalog_of(["a.jpg,400,300,1,0,0,100,100,100,100,300x300+0+0,no,0,"])
   with_tool(() => {
-    expect run_command(each("crops -", "stale -", "batch -"), input: input) == CommandResult {
-      exit_code: 1,
-      stderr: "thumbcrop: made_size: is empty, but the rest of the record isn't, on line 2\n",
-    }
+    expect run_command(each("crops -", "stale -", "batch -", "record - none.csv"), input: input)
+      == CommandResult {
+        exit_code: 1,
+        stderr: "thumbcrop: made_size: is empty, but the rest of the record isn't, on line 2\n",
+      }
   })
 }
 

@@ -10,6 +10,21 @@ pub data Recipe { crop: Rect, transform: Transform, size: Dimensions }
 // What a file calls its columns for the crop, the flip, the turn and the size.
 pub type Columns = [Text; 4]
 
+// The crop, the flip, the turn and the size, as the reports spell them.
+pub fn Recipe.cells(self) -> [Text; 4] {
+  (flip, turn) = transform_texts(@transform)
+  [rect_text(@crop), flip, turn, dimensions_text(@size)]
+}
+
+pub fn transform_texts(way_up: Transform) -> (Text, Text) {
+  (if way_up.is_flipped { "yes" } else { "no" }, "{90 * way_up.turns}")
+}
+
+pub fn dimensions_text(size: Dimensions) -> Text { "{size.width}x{size.height}" }
+
+// This is the notation that ImageMagick and jpegtran take.
+pub fn rect_text(rect: Rect) -> Text { "{dimensions_text(rect.dimensions())}+{rect.x}+{rect.y}" }
+
 pub fn read(header: [Text], row: [Text], columns: Columns) -> Recipe {
   require row.size == header.size
 

@@ -7,6 +7,7 @@ import ./loss
 import ./picture { Picture }
 import ./regeneration { Comparison }
 import ./thumbnail { Thumbnail }
+import ./recipe
 
 const crops_header: [Text; 6] = ["name", "crop", "flip", "turn", "size", "lost_percent"]
 
@@ -43,10 +44,10 @@ fn crops_row(thumbnail: Thumbnail) -> [Text; 6] {
   (flip, turn) = flip_and_turn(thumbnail.picture)
   [
     thumbnail.name,
-    rect_text(thumbnail.crop),
+    recipe.rect_text(thumbnail.crop),
     flip,
     turn,
-    dimensions_text(thumbnail.size),
+    recipe.dimensions_text(thumbnail.size),
     "{loss.of(thumbnail.picture, thumbnail.crop).percent()}",
   ]
 }
@@ -58,8 +59,7 @@ fn flip_and_turn(photo: Picture) -> (Text, Text) {
     }
   }
 
-  to_upright = picture.to_upright(photo.orientation)
-  (if to_upright.is_flipped { "yes" } else { "no" }, "{90 * to_upright.turns}")
+  recipe.transform_texts(picture.to_upright(photo.orientation))
 }
 
 // Whether cutting `cut` out of the file, flipping it and turning it gives `window` of the upright
@@ -116,10 +116,10 @@ fn stale_row(comparison: Comparison) -> [Text; 6] {
   old_crop = comparison.made.crop
   [
     thumbnail.name,
-    dimensions_text(thumbnail.size),
-    if thumbnail.picture.stored.holds(old_crop) { rect_text(old_crop) } else { "" },
+    recipe.dimensions_text(thumbnail.size),
+    if thumbnail.picture.stored.holds(old_crop) { recipe.rect_text(old_crop) } else { "" },
     "{comparison.old_loss.percent()}",
-    rect_text(thumbnail.crop),
+    recipe.rect_text(thumbnail.crop),
     "{loss.of(thumbnail.picture, thumbnail.crop).percent()}",
   ]
 }
@@ -141,11 +141,6 @@ fn batch_row(comparison: Comparison) -> [Text; 6] {
   [name, cut, flip, turn, size, _] = crops_row(comparison.thumbnail)
   ["{comparison.row}", name, cut, flip, turn, size]
 }
-
-fn dimensions_text(size: Dimensions) -> Text { "{size.width}x{size.height}" }
-
-// This is the notation that ImageMagick and jpegtran take.
-fn rect_text(rect: Rect) -> Text { "{dimensions_text(rect.dimensions())}+{rect.x}+{rect.y}" }
 
 spec fn csv_line(cells: [Text]) -> [u8] { csv.format_row(cells, cells.size, ',') + ['\n'] }
 
