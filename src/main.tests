@@ -342,3 +342,33 @@ test "batch matches the model" (draws: List<(Draw, History)>, gains_only: Bool, 
       == CommandResult { stdout: batch }
   })
 }
+
+test "what's recorded from a batch is no longer listed, and the rest is listed as before" (
+  draws: List<(Draw, History)>,
+  gains_only: Bool,
+  limit: SmallSide?,
+  made_bits: u64,
+) with scenarios {
+  cases = recorded_cases(draws)
+  input = recorded_catalog_of(cases.map(case => case.row_with_record()))
+  chosen = model.chosen(cases, gains_only, limit)
+  is_made = List.filled_by(
+    cases.size,
+    index => chosen.has(index) and ((made_bits >> (index % 64)) & 1) == 0,
+  )
+  others =
+    model.stale(range_of(cases.size).filter(index => not is_made[index]).map(index => cases[index]))
+  with_tool(() => {
+    lines = run_command(batch_command(gains_only, limit), input: input).stdout
+      .lines()
+      .map(line => "{line}")
+    made =
+      range_of(chosen.size).filter(place => is_made[chosen[place]]).map(place => lines[place + 1])
+    write_file("done.csv", done_of(made.reversed()))
+    recorded = run_command("record - done.csv", input: input).stdout
+    expect run_command("stale -", input: recorded) == CommandResult { stdout: others }
+    expect run_command("crops -", input: recorded) == run_command("crops -", input: input)
+  })
+}
+
+fn range_of(count: Size) -> List<Int> { List.filled_by(count, index => index) }

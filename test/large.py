@@ -110,8 +110,8 @@ def percent(share):
     return f"{hundredths // 100}.{hundredths % 100:02}"
 
 
-def run(command):
-    output = subprocess.check_output([os.environ["PROGRAM"], command, "catalog.csv"], text=True)
+def run(command, *options, file="catalog.csv"):
+    output = subprocess.check_output([os.environ["PROGRAM"], command, file, *options], text=True)
     return list(csv.DictReader(output.splitlines()))
 
 
@@ -134,7 +134,8 @@ for index, (row, made) in enumerate(zip(catalog, crops)):
     assert list(made.values()) == cells, (row, made, cells)
 
 order = []
-for listed in run("stale"):
+stale = run("stale")
+for listed in stale:
     index = int(listed["name"])
     row = catalog[index]
     assert listed["old_crop"] != listed["new_crop"] == crops[index]["crop"], row
@@ -152,3 +153,33 @@ assert all(above < below for above, below in zip(order, order[1:]))
 # Every thumbnail whose crop has changed is listed once, and no other is.
 changed = [index for index, (_, old_crop, new_crop) in enumerate(expected) if old_crop != new_crop]
 assert sorted(index for _, index in order) == changed
+
+# A batch has the same thumbnails in the same order, with the cells that `crops` gave them.
+ranked = [index for _, index in order]
+batch = run("batch")
+assert [list(line.values()) for line in batch] == [
+    [str(index + 1), *list(crops[index].values())[:5]] for index in ranked
+]
+
+gains = [
+    line
+    for line, (minus_lost, index) in zip(batch, order)
+    if lost_share(catalog[index], line["crop"]) < -minus_lost
+]
+assert 1000 < len(gains) < len(batch)
+assert run("batch", "--gains-only") == gains
+assert run("batch", "--gains-only", "--limit", "1000") == gains[:1000]
+
+# Once half of the batch is recorded, in any order, just the other half is listed.
+done = rng.sample(batch, len(batch) // 2)
+with open("done.csv", "w") as file:
+    writer = csv.DictWriter(file, batch[0].keys())
+    writer.writeheader()
+    writer.writerows(done)
+
+with open("recorded.csv", "w") as file:
+    command = [os.environ["PROGRAM"], "record", "catalog.csv", "done.csv"]
+    subprocess.run(command, stdout=file, check=True)
+
+made = {line["name"] for line in done}
+assert run("stale", file="recorded.csv") == [line for line in stale if line["name"] not in made]

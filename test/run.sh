@@ -37,6 +37,23 @@ name,size,old_crop,old_lost_percent,new_crop,new_lost_percent
 ann.jpg,600x200,1000x3000+150+0,100.00,1000x3000+2850+0,0.00
 END
 
+# The whole round, as in README.md.
+expect_exit 0 "$PROGRAM" batch photos.csv --limit 1 --gains-only
+diff - out <<END
+row,name,crop,flip,turn,size
+2,ann.jpg,1000x3000+2850+0,no,270,600x200
+END
+
+"$PROGRAM" batch photos.csv | "$PROGRAM" record photos.csv - > new.csv
+expect_exit 0 "$PROGRAM" stale new.csv
+echo name,size,old_crop,old_lost_percent,new_crop,new_lost_percent | diff - out
+
+expect_exit 1 "$PROGRAM" record photos.csv - < /dev/null
+expect_text err "DONE: there's no column row"
+
+expect_exit 2 "$PROGRAM" record - - < photos.csv
+expect_text err "can't both be -"
+
 expect_exit 1 "$PROGRAM" crops - < /dev/null
 expect_text err "there's no column name"
 
@@ -47,6 +64,7 @@ expect_text err 'no such file or folder'
 if [ -w /dev/full ]; then
   expect_exit 3 sh -c '"$PROGRAM" stale photos.csv > /dev/full'
   expect_text err 'the output is incomplete'
+  expect_exit 3 sh -c '"$PROGRAM" batch photos.csv | "$PROGRAM" record photos.csv - > /dev/full'
 fi
 
 expect_exit 0 "$PROGRAM" --help
