@@ -8,8 +8,9 @@ import ./recipe { Recipe }
 import ./sheet { BadRow, Invalid, bytes_of, cell, cell_under, number, plain_number, reads_as }
 
 // `box` is the space on the page that the thumbnail was asked to fill. `record` is how the stored
-// thumbnail was made, or none if the old module made it.
-pub data Entry { name: Text, picture: Picture, box: Dimensions, record: Recipe? = none }
+// thumbnail was made, or none if the old module made it. It's kept behind a pointer so that
+// rows without one take hardly any more memory.
+pub data Entry { name: Text, picture: Picture, box: Dimensions, record: Frozen<Recipe>? = none }
 
 const columns: [Text; 10] = [
   "name", "width", "height", "orientation", "mark_x", "mark_y", "mark_width", "mark_height",
@@ -117,7 +118,7 @@ fn read_entry(header: [Text], row: [Text], has_records: Bool) -> Entry {
   Entry { name, picture, box, record: if has_records { read_record(header, row) } else { none } }
 }
 
-fn read_record(header: [Text], row: [Text]) -> Recipe? {
+fn read_record(header: [Text], row: [Text]) -> Frozen<Recipe>? {
   require row.size == header.size
 
   claim if succeeds { is_record_in(result, bytes_of(header), bytes_of(row)) }
@@ -130,7 +131,7 @@ fn read_record(header: [Text], row: [Text]) -> Recipe? {
     }
   }
 
-  recipe.read(header, row, record_columns)
+  Frozen.of(recipe.read(header, row, record_columns))
 }
 
 spec fn is_good_header(header: [List<u8>]) -> Bool {
@@ -150,7 +151,7 @@ spec fn has_good_record(header: [List<u8>], row: [List<u8>]) -> Bool {
   has_no_record(header, row) or recipe.is_good(header, row, record_columns)
 }
 
-spec fn is_record_in(record: Recipe?, header: [List<u8>], row: [List<u8>]) -> Bool {
+spec fn is_record_in(record: Frozen<Recipe>?, header: [List<u8>], row: [List<u8>]) -> Bool {
   if record is some(made) {
     recipe.is_read_from(made, header, row, record_columns)
   } else {

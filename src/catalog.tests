@@ -152,7 +152,7 @@ test "a column that's read has to be there just once" {
 }
 
 fn with_record(cells: Str) -> Text { recorded_catalog_of(["a,400,300,1,0,0,1,1,1,1,{cells}"]) }
-fn record_in(cells: Str) -> Recipe? { parse(with_record(cells))[0].record }
+fn record_in(cells: Str) -> Recipe? { parse(with_record(cells))[0].record?.value }
 
 test "a row has a record only if its four cells are filled" {
   expect record_in("300x200+50+7,yes,0,150x100")

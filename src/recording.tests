@@ -53,7 +53,7 @@ test "any records read back as they were given, and no other cell changes" (
 
   before = out.take_text()
   after = rewrite(before, records)
-  expect catalog.parse(after).map(entry => entry.record)
+  expect catalog.parse(after).map(entry => entry.record?.value)
     == draws.map(draw => draw.after else if has_records { draw.before } else { none })
 
   (old_rows, new_rows) = (csv.rows(before, ','), csv.rows(after, ','))

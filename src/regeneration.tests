@@ -61,7 +61,7 @@ test "nothing is listed for the two orientations that the old module gets right"
 // could.
 fn recorded(crop: Rect, way_up: Transform, sides: Dimensions) -> Comparison {
   photo = picture(size(400, 100), 1, rect(0, 0, 200, 100))
-  record = Recipe { crop, transform: way_up, size: sides }
+  record = Frozen.of(Recipe { crop, transform: way_up, size: sides })
   compare(1, thumbnail.plan(Entry { name: "a", picture: photo, box: size(50, 50), record }))
 }
 

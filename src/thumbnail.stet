@@ -12,7 +12,7 @@ pub type Thumbnail {
   pub readonly picture: Picture,
   pub readonly size: Dimensions,
   pub readonly crop: Rect,
-  record: Recipe?,
+  record: Frozen<Recipe>?,
 }
   // So all that's proved of `crop.choose` holds for every thumbnail.
   claim @crop == crop.choose(@picture, @size)
