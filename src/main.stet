@@ -69,11 +69,15 @@ fn plan_thumbnails(file: cli.FileOrDash) -> List<Thumbnail> {
 
 // Whether there's a thumbnail for each entry that was parsed from all of the file's bytes.
 spec fn is_whole_catalog(thumbnails: [Thumbnail], file: cli.FileOrDash) -> Bool {
+  any catalog.parse(input) returned entries {
+    is_all_of(input, file) and thumbnail.are_planned_for(thumbnails, entries)
+  }
+}
+
+spec fn is_all_of(input: [u8], file: cli.FileOrDash) -> Bool {
   any io.reader_or_stdin(path) returned opened {
     identical(path, file.path()) and any io.Reader.read_all(reader, _) returned bytes {
-      identical(reader, opened) and any catalog.parse(input) returned entries {
-        input == bytes and thumbnail.are_planned_for(thumbnails, entries)
-      }
+      identical(reader, opened) and input == bytes
     }
   }
 }
@@ -86,22 +90,38 @@ fn record_done(files: RecordFiles) -> Text {
   recording.rewrite(catalog_bytes, records)
 }
 
+// Whether the text is the whole catalog, with the records from all of DONE, which was checked
+// against that catalog's entries.
+spec fn is_recorded_catalog(text: Str, files: RecordFiles) -> Bool {
+  any catalog.parse(input) returned entries {
+    is_all_of(input, files.catalog) and any done.parse(lines, known) returned records {
+      is_all_of(lines, files.done)
+        and known == entries
+        and text == recording.rewrite(input, records)
+    }
+  }
+}
+
 fn make_report(command: Command) -> Text {
   // Each report is about the whole catalog, and `batch` picks from what `stale` lists.
   claim if succeeds {
-    any plan_thumbnails returned thumbnails {
-      match command {
-        :crops(file) => is_whole_catalog(thumbnails, file) and result == report.crops(thumbnails)
-        :stale(file) => is_whole_catalog(thumbnails, file) and is_stale_report(result, thumbnails)
-        :batch(file, options) =>
-          is_whole_catalog(thumbnails, file) and is_batch_report(result, thumbnails, options)
-        :record(_) => true
+    match command {
+      :crops(file) => any plan_thumbnails returned thumbnails {
+        is_whole_catalog(thumbnails, file) and result == report.crops(thumbnails)
       }
+      :stale(file) => any plan_thumbnails returned thumbnails {
+        is_whole_catalog(thumbnails, file) and is_stale_report(result, thumbnails)
+      }
+      :batch(file, options) => any plan_thumbnails returned thumbnails {
+        is_whole_catalog(thumbnails, file) and is_batch_report(result, thumbnails, options)
+      }
+      :record(files) => is_recorded_catalog(result, files)
     }
   }
 
   claim if catalog.parse failed _ { fails :invalid_catalog(_) }
-  claim if catalog.parse returned _ { succeeds }
+  claim if done.parse failed _ { fails :invalid_done(_) }
+  claim if catalog.parse returned _ and not (done.parse failed _) { succeeds }
 
   match command {
     :crops(file) => report.crops(plan_thumbnails(file))
@@ -153,15 +173,15 @@ fn main() -> u8 {
     any cli.read<Command> returned command { has_printed_report(command) }
   }
 
-  // It stops short of the catalog only if the command is wrong or the file can't be read.
+  // It stops short of the catalog only if the command is wrong or a file can't be read.
   claim catalog.parse called
     or cli.read failed _
     or io.reader_or_stdin failed _
     or io.Reader.read_all failed _
 
-  // A bad catalog prints nothing, and a good one fails only if its report can't be written.
-  claim if catalog.parse failed _ { result == 1 and io.printed() == "" }
-  claim if catalog.parse returned _ {
+  // A mistake in either file prints nothing. Otherwise it fails only if it can't write its report.
+  claim if catalog.parse failed _ or done.parse failed _ { result == 1 and io.printed() == "" }
+  claim if catalog.parse returned _ and not (done.parse failed _) {
     result == if io.with_stdout failed _ { 3 } else { 0 }
   }
 
