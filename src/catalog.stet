@@ -34,9 +34,7 @@ pub fn parse(bytes: [u8]) -> List<Entry> {
   claim if is_good { succeeds }
 
   // It's refused if there's any doubt about which cell a column means.
-  claim if succeeds {
-    is_good_header(rows[0]) and every i in 1..rows.size { rows[i].size == rows[0].size }
-  }
+  claim if succeeds { has_good_shape(rows) }
 
   text = bytes.utf8() else fail Invalid { message: "the catalog isn't UTF-8" }
 
@@ -132,6 +130,12 @@ fn read_record(header: [Text], row: [Text]) -> Frozen<Recipe>? {
   }
 
   Frozen.of(recipe.read(header, row, record_columns))
+}
+
+pub spec fn has_good_shape(rows: [List<List<u8>>]) -> Bool {
+  rows.size > 0
+    and is_good_header(rows[0])
+    and every i in 1..rows.size { rows[i].size == rows[0].size }
 }
 
 spec fn is_good_header(header: [List<u8>]) -> Bool {

@@ -83,6 +83,36 @@ fn parse_crop(text: [u8]) -> Rect? {
   }
 }
 
+// Any row that has a recipe's cells is accepted, and is read as that recipe and no other.
+pub proof fn cells_read_back(made: Recipe, header: [List<u8>], row: [List<u8>], columns: Columns) {
+  spec has_cells = every part in 0..4 {
+    cell_under(header, row, columns[part]) == made.cells()[part].bytes
+  }
+
+  claim if has_cells { is_good(header, row, columns) }
+  claim every other: Recipe {
+    if has_cells and is_read_from(other, header, row, columns) { other == made }
+  }
+
+  crop_reads_back(made.crop)
+}
+
+proof fn crop_reads_back(crop: Rect) {
+  spec text = rect_text(crop).bytes
+  claim is_crop(text) and is_crop_in(crop, text)
+
+  spec sides = decimal(crop.width) + ['x'] + decimal(crop.height)
+  spec corner = decimal(crop.x) + ['+'] + decimal(crop.y)
+  number_reads_back(crop.width, 0)
+  number_reads_back(crop.height, 0)
+  number_reads_back(crop.x, 0)
+  number_reads_back(crop.y, 0)
+  prove text == sides + ['+'] + corner
+  cut_join(sides, '+', corner)
+  cut_join(decimal(crop.width), 'x', decimal(crop.height))
+  cut_join(decimal(crop.x), '+', decimal(crop.y))
+}
+
 // Whether the row has a recipe under those columns, with its turn in plain digits.
 pub spec fn is_good(header: [List<u8>], row: [List<u8>], columns: Columns) -> Bool {
   flip = cell_under(header, row, columns[1])

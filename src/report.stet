@@ -136,6 +136,10 @@ pub fn batch(chosen: [Comparison]) -> Text {
 
 fn batch_row(comparison: Comparison) -> [Text; 6] {
   claim result[0] == "{comparison.row}"
+  claim every part in 0..4 {
+    result[part + 2] == comparison.thumbnail.recipe().cells()[part]
+  }
+
   claim every i in 0..5 { result[i + 1] == crops_row(comparison.thumbnail)[i] }
 
   [name, cut, flip, turn, size, _] = crops_row(comparison.thumbnail)

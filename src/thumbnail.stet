@@ -43,6 +43,13 @@ pub fn Thumbnail.recipe(self) -> Recipe {
   Recipe { crop: @crop, transform: picture.to_upright(@picture.orientation), size: @size }
 }
 
+// A record plays no part in today's recipe. So once that's recorded, the two are the same.
+pub proof fn recipe_ignores_the_record(before: Thumbnail, after: Thumbnail) {
+  require after.picture == before.picture and after.size == before.size
+
+  claim after.recipe() == before.recipe()
+}
+
 // How the stored thumbnail was made. The old module only ever got the crop wrong.
 pub fn Thumbnail.stored_recipe(self) -> Recipe {
   claim @was_made_as(result)
