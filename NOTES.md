@@ -10,7 +10,7 @@ None.
 3. A crop has the thumbnail's shape to the nearest pixel, so nothing looks stretched.
 4. A thumbnail keeps the size that the old module chose for it.
 5. A thumbnail with identical geometry is never listed for regeneration, and every other one is. Its
-   geometry is its crop, flip, turn and size, as they're recorded, or else as the old module made it.
+   geometry is its crop, flip, turn and size, as recorded, or else as the old module made it.
 6. A thumbnail that lost a greater share of its marked area is listed before one that lost less.
 7. Once lines from `batch` are recorded in the catalog that they came from, those thumbnails are no
    longer listed, and all the others are listed as before.
@@ -35,9 +35,11 @@ None.
   is refused, since it may mean 400 thousand.
 - The first bad row stops the run, and nothing is printed, so no row is quietly left out.
 - Thumbnails that lost equal shares are listed in the catalog's order.
+- `record` finds a line's row by its number. The name only checks that, so it can't notice that two
+  rows of the same name have changed places.
 - A recorded crop or size may have leading zeros, but no spaces, signs or fractions. A recorded flip
   is exactly `yes` or `no`. A cell of spaces isn't empty.
-- `--limit` takes digits, however many, so `2.0` is a wrong command.
+- `--limit` takes any number of digits, with or without a `+`. So `2.0` is a wrong command.
 - DONE needs its header even if it has no lines. Its `row` is spelled like any other number.
 - Of two lines in DONE for the same row, the second is the bad one.
 - A file that isn't UTF-8 is refused for that, before any of its rows is looked at.

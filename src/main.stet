@@ -45,7 +45,8 @@ Limit is FromText {
   misfit = "must be a whole number from 1"
 
   fn read(text: Str) -> Limit? {
-    count = try text.bytes.parse_size_clamped()  // No list is as long as the largest Size.
+    // Clamping changes nothing, since no list is as long as the largest Size.
+    count = try text.trim_prefix("+").bytes.parse_size_clamped()
     if count >= 1 { Limit { count } } else { none }
   }
 }

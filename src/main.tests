@@ -100,7 +100,7 @@ test "batch numbers the thumbnails and not the lines, and stops at its limit" wi
   with_tool(() => {
     expect run_command("batch - --limit 2", input: repeated_names)
       == CommandResult { stdout: first_two }
-    for options in ["", " --limit 3", " --limit 4", " --limit {"9".repeat(30)}"] {
+    for options in ["", " --limit 3", " --limit +3", " --limit 4", " --limit {"9".repeat(30)}"] {
       expect run_command("batch -{options}", input: repeated_names) == CommandResult { stdout: all }
     }
   })
