@@ -1,7 +1,8 @@
 # thumbcrop
 
 Works out thumbnail crops that keep a picture's marked area visible, and lists the stored thumbnails
-that need to be made again. It works only with coordinates, and never opens a picture.
+that need to be made again, in batches if you like. It works only with coordinates, and never opens
+a picture.
 
 The website's older Go module, in thumbs/, still chooses each thumbnail's size: the requested box,
 or a smaller one of the same shape if the picture is too small. Its crops can miss the mark on a
@@ -28,12 +29,13 @@ A catalog is a CSV file with a row for each stored thumbnail:
 | `orientation` | Its EXIF orientation, from 1 to 8 |
 | `mark_…` | The area that should stay visible, from the top left of the **upright** picture |
 | `box_…` | The size that the thumbnail was asked to fill |
+| `made_…` | Optional: the [record](#records) of how the stored thumbnail was made |
 
 Sides go from 1 to 2,147,483,647. Columns may be in any order, and others are ignored. To read
 standard input, give `-` as the file.
 
-`stale` lists the thumbnails whose crop has changed, starting with the one that lost the greatest
-share of its marked area. A crop is `WIDTHxHEIGHT+X+Y`, in **stored** pixels.
+`stale` lists the thumbnails that would be made differently today, starting with the one that lost
+the greatest share of its marked area. A crop is `WIDTHxHEIGHT+X+Y`, in **stored** pixels.
 
     $ out/thumbcrop stale photos.csv
     name,size,old_crop,old_lost_percent,new_crop,new_lost_percent
@@ -49,9 +51,59 @@ so, turn it clockwise by `turn` degrees, and scale it to `size`.
     team.jpg,3000x3000+700+0,no,180,200x200,16.67
     ann.jpg,1000x3000+2850+0,no,270,600x200,0.00
 
-It exits with 1 for a mistake in the catalog, 2 for a wrong command or a file that can't be read,
-and 3 if the output couldn't be written. A closed pipe, as with `| head`, ends it quietly with 141,
-and a panic with 101. A million rows with short names take about 6 seconds and up to 400 MB.
+It exits with 1 for a mistake in a file, 2 for a wrong command or a file that can't be read, and 3
+if the output couldn't be written. A closed pipe, as with `| head`, ends it quietly with 141, and a
+panic with 101. A report on a million rows with short names takes 5 to 10 seconds and up to 600 MB,
+and recording a million lines takes about 2 seconds.
+
+## Working through the list
+
+1. Ask for a batch. It has the thumbnails that `stale` lists, in that order. `row` is 1 for the
+   catalog's first thumbnail, and the rest is as in `crops`.
+
+       $ out/thumbcrop batch photos.csv --gains-only --limit 1 > batch.csv
+       $ cat batch.csv
+       row,name,crop,flip,turn,size
+       3,ann.jpg,1000x3000+2850+0,no,270,600x200
+
+   `--gains-only` leaves out each one whose flip, turn and size are already right, and whose new
+   crop keeps no more marked pixels than the old. `--limit N` prints the first N of what remains.
+
+2. Make the thumbnails. Put the header, and the lines that you really made, in a file, in any order.
+   That file is DONE. If you made them all:
+
+       $ cp batch.csv done.csv
+
+3. Record them. `record` prints the catalog with their records in it, and changes no other cell.
+   Don't send that straight to photos.csv, which the shell would empty before it's read.
+
+       $ out/thumbcrop record photos.csv done.csv > photos.new && mv photos.new photos.csv
+       $ cat photos.csv
+       name,width,height,orientation,mark_x,mark_y,mark_width,mark_height,box_width,box_height,made_crop,made_flip,made_turn,made_size
+       harbor.jpg,4000,3000,1,2900,1200,600,500,200,200,,,,
+       team.jpg,4000,3000,3,0,1000,3600,1000,200,200,,,,
+       ann.jpg,4000,3000,8,1000,200,800,900,600,200,1000x3000+2850+0,no,270,600x200
+
+   Either file may be `-`, but not both. DONE is read by the catalog's rules. It's refused if a
+   `row` doesn't exist or comes twice, a `name` isn't that row's, or a record can't hold a value.
+   The message then says `DONE`, and gives the line. A row may be edited between steps 1 and 3, but
+   keep the rows in their places, since a line finds its row by number.
+
+4. They're no longer listed. Go back to step 1, until a batch has only its header.
+
+       $ out/thumbcrop stale photos.csv
+       name,size,old_crop,old_lost_percent,new_crop,new_lost_percent
+       team.jpg,200x200,3000x3000+300+0,19.44,3000x3000+700+0,16.67
+
+### Records
+
+A catalog has each of `made_crop`, `made_flip`, `made_turn` and `made_size` once, or none of them.
+A row fills all four, in the forms that `crops` prints, or none if the old module made its
+thumbnail. No number may be above 2,147,483,647.
+
+A row with a record is listed whenever its crop, flip, turn or size differs from today's, as when
+its mark has moved. Its old crop is the recorded one, and the loss is of today's mark. If that crop
+isn't inside the picture, the picture was replaced, so `old_crop` is empty and the loss is 100.00.
 
 ## What's proved
 
@@ -71,21 +123,37 @@ For every picture, orientation, marked area and size:
 
 For every catalog, if the command exits with 0 (other than for `--help`):
 
-- The header has each of the ten columns once, and every row is as long as the header.
-- Each row below the header became one thumbnail, with exactly that row's name. Each number in plain
-  digits is the one under its column's name, and the size is the one that the Go module gave.
+- The header has each of the ten columns once, and the four of a record once each or not at all.
+  Every row is as long as the header.
+- For a report, each row below the header became one thumbnail, with exactly that row's name. Each
+  number in plain digits is the one under its column's name, and the size is the one that the Go
+  module gave. Its record is the one in its four cells, and it has none only if they're all empty.
 - `crops` printed a header and a line for each thumbnail, in the catalog's order, and nothing else.
-- `stale` compared each thumbnail with the crop that the Go module gave for it. It left out those
-  whose old and new crops are identical, and printed a header and each of the others once.
+- `stale` compared each thumbnail with its record, or else with the crop that the Go module gave for
+  it. It left out those whose crop, flip, turn and size are all today's, and printed a header and
+  each of the others once. A recorded crop outside the picture counted as losing all of the mark.
 - None of those lost a greater share of its marked area than one above it, compared exactly, and
   equal losses are in the catalog's order.
+- `batch` printed a header and that same list, less just what `--gains-only` and the limit leave out.
 - Each line has its own thumbnail's values, in the order of the columns above.
+- `record` took a record from every line of DONE. Each was for a different row, which exists and has
+  that line's name. If `row` is in plain digits, it's that row.
+- Read back as CSV, what `record` printed has the catalog's rows in order, and its columns, with the
+  four added at the end if they were missing. The rows in DONE have their new records, spelled as in
+  `crops`. Every other cell has its exact text, or is empty if it was added.
+
+The four cells that `batch` prints for a thumbnail are today's crop, flip, turn and size. They're
+accepted as a record, and read back as exactly those values, and having a record doesn't change
+today's values. That's why a recorded line is no longer listed, though the whole round is only
+tested.
 
 A catalog is never refused if it's valid CSV in UTF-8, its header has each of the ten columns once,
 and each row is as long as the header, with a name, numbers in plain digits that are in range, and a
-marked area that's inside the upright picture and isn't empty.
+marked area that's inside the upright picture and isn't empty. If it has any column of a record, it
+needs all four once, and each row needs them empty or in the forms above, in plain digits. DONE is
+never refused if it's as well formed, and each line has a different row, its name and a record.
 
-A catalog that's refused prints nothing, and exits with 1. The command's own arithmetic never
+If either file is refused, the command prints nothing, and exits with 1. Its own arithmetic never
 overflows.
 
 ## Where the proofs stop
@@ -101,9 +169,13 @@ to be inside its picture. If one isn't, or the module crashes, the command panic
 
 - The Go module and src/legacy.go, so that the sizes and the old crops are the right ones.
 - How a number is read if it isn't in plain digits, such as `400.0`.
-- That an empty name, or text that isn't UTF-8 or valid CSV, is refused.
-- The names in the output's header, the error messages, and exit codes 2 and 141.
+- That an empty name, a turn that's empty or isn't a number, or text that isn't UTF-8 or valid CSV,
+  is refused.
+- That after a whole round, what was recorded is no longer listed and the rest is listed as before.
+- How `--limit` is read, and the quoting and line ends of what `record` prints.
+- The names in a report's header, the error messages and their lines, and exit codes 2 and 141.
 
-Both commands are compared with a model that moves real pixels, on pictures with sides up to 16.
-The built program's whole output is compared with a reference in Python, which works out the sizes
-and old crops for itself, on 215,000 rows with sides up to the limit.
+The three reports and the whole round are compared with a model that moves real pixels, on pictures
+with sides up to 16, with and without records. The built program's reports are compared with a
+reference in Python, which works out the sizes and old crops for itself, on 215,000 rows with sides
+up to the limit, and half of that batch is then recorded. Another script records a million lines.
