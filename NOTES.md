@@ -1,12 +1,19 @@
 # Notes
 
 ## Open questions
-None.
+- **May a JPEG block cost part of the marked area?** The ticket moves every crop left and up to a
+  block, but that can cut off the mark's far edge, which SPEC.md and rule 2 forbid. The ticket doesn't
+  name that rule, so the rule wins: such a crop stays where it was, off the block. In a 400x300
+  picture marked from x = 300 to 400, a block of 16 leaves `300x300+100+0`, since `300x300+96+0`
+  would lose 4% of the mark.
+- **Should such a crop move right or down instead,** when a block there keeps as much of the mark?
+  For now it doesn't, since the ticket only says left and up.
 
 ## Rules that must always hold
 1. A crop lies inside the picture, and is at least one pixel in each direction.
 2. The marked area stays whole whenever a crop of the required shape can hold it, however the
-   picture is flipped or turned. When none can, no other crop of its size keeps more of it.
+   picture is flipped or turned, and whatever its block. When none can, no other crop of its size
+   keeps more of it.
 3. A crop has the thumbnail's shape to the nearest pixel, so nothing looks stretched.
 4. A thumbnail keeps the size that the old module chose for it.
 5. A thumbnail with identical geometry is never listed for regeneration, and every other one is. Its
@@ -15,12 +22,18 @@ None.
 7. Once lines from `batch` are recorded in the catalog that they came from, those thumbnails are no
    longer listed, and all the others are listed as before.
 8. Recording changes no cell but the records of the rows in DONE.
-9. A catalog without records gets the same `crops` and `stale` as before there were any, and records
-   never change what `crops` prints.
+9. A catalog without records or blocks gets the same `crops` and `stale` as before there were any,
+   and records never change what `crops` prints.
+10. A block never changes a crop's width or height, or a thumbnail's flip, turn or size. It never
+    moves an old crop, whether that's recorded or the old module's.
+11. A row with no block gets the same answers as before there were any.
 
 ## Other rules
 - A crop is the largest of its shape, centered on the marked area, and then moved just enough to lie
   inside the picture. If it's half a pixel off center, that's toward the upright picture's top left.
+- A block then moves the crop left and up, in stored pixels, until its X and Y are multiples of the
+  block, unless that would lose more marked pixels. That goes for a mark that's too large, too.
+- A `jpeg_block` cell of spaces isn't empty, so it's refused.
 - A crop's side that falls exactly between two whole pixels is rounded up. It never grows by a
   rounding to hold the mark, so a 160x90 thumbnail of a 1366x768 picture is cut to 1365x768.
 - What a new crop would win back plays no part in the ranking.
