@@ -5,8 +5,14 @@ import ./loss
 import ./picture { Picture }
 import ./scale
 
+pub const max_block = 64
+
+// The side of the squares that a JPEG is stored in. A crop that starts at a corner of one can be
+// copied out without being compressed again.
+pub type Block = u8 where 1 <= it <= max_block
+
 // Returns the stored pixels to cut out for a thumbnail of this size.
-pub fn choose(picture: Picture, size: Dimensions) -> Rect {
+pub fn choose(picture: Picture, size: Dimensions, block: Block? = none) -> Rect {
   // The crop is inside the picture, and isn't empty.
   claim picture.stored.holds(result) and result.width >= 1 and result.height >= 1
 
@@ -24,15 +30,32 @@ pub fn choose(picture: Picture, size: Dimensions) -> Rect {
     }
   }
 
-  // It shows the window's pixels, and no others.
-  claim every x: Int, y: Int {
-    picture.shows(result, x, y) == window(picture, size).has_pixel(x, y)
+  // With no block, it shows the window's pixels, and no others.
+  claim if block is none {
+    every x: Int, y: Int {
+      picture.shows(result, x, y) == window(picture, size).has_pixel(x, y)
+    }
   }
 
-  picture.to_stored(window(picture, size))
+  // A block never resizes it. It moves it left and up to a corner, unless that loses more pixels.
+  spec unmoved = picture.to_stored(window(picture, size))
+  claim result.dimensions() == unmoved.dimensions()
+  claim if block is some(side) {
+    at_corner = Rect { ..unmoved, x: unmoved.x / side * side, y: unmoved.y / side * side }
+    is_harmless = loss.of(picture, at_corner).lost <= loss.of(picture, unmoved).lost
+    result == if is_harmless { at_corner } else { unmoved }
+  }
+
+  centered = picture.to_stored(window(picture, size))
+  side = block else return centered
+  moved = Rect { ..centered, x: centered.x - centered.x % side, y: centered.y - centered.y % side }
+
+  // Keeping the mark outranks starting on a block.
+  if loss.of(picture, moved).lost > loss.of(picture, centered).lost { centered } else { moved }
 }
 
-// Returns the part of the upright picture that a thumbnail of this size shows.
+// Returns the part of the upright picture that a thumbnail of this size shows, if no block moves
+// it.
 pub fn window(picture: Picture, size: Dimensions) -> Rect {
   spec bounds = picture.upright()
   spec area = picture.mark
@@ -87,6 +110,7 @@ fn centered_start(mark_start: Offset, mark: Side, length: Side, picture: Side) -
 pub proof fn no_other_crop_is_needed_to_hold_the_mark(
   picture: Picture,
   size: Dimensions,
+  block: Block?,
   other: Rect,
   x: Int,
   y: Int,
@@ -95,12 +119,17 @@ pub proof fn no_other_crop_is_needed_to_hold_the_mark(
   require other.width * size.height == other.height * size.width
   require other.contains(picture.mark)
 
-  claim if picture.mark.has_pixel(x, y) { picture.shows(choose(picture, size), x, y) }
+  claim if picture.mark.has_pixel(x, y) { picture.shows(choose(picture, size, block), x, y) }
 }
 
 // Even if the mark can't be kept whole, no crop of the same size or smaller keeps more of it.
-pub proof fn no_other_crop_loses_less(picture: Picture, size: Dimensions, other: Rect) {
-  spec chosen = choose(picture, size)
+pub proof fn no_other_crop_loses_less(
+  picture: Picture,
+  size: Dimensions,
+  block: Block?,
+  other: Rect,
+) {
+  spec chosen = choose(picture, size, block)
   claim if other.width <= chosen.width and other.height <= chosen.height {
     loss.of(picture, chosen).lost <= loss.of(picture, other).lost
   }
