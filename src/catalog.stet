@@ -2,6 +2,7 @@
 
 import csv
 import system { no_limit }
+import ./crop { Block, max_block }
 import ./geometry { Dimensions, Rect, max_side }
 import ./picture { Picture }
 import ./recipe { Recipe }
@@ -10,7 +11,13 @@ import ./sheet { BadRow, Invalid, bytes_of, cell, cell_under, number, plain_numb
 // `box` is the space on the page that the thumbnail was asked to fill. `record` is how the stored
 // thumbnail was made, or none if the old module made it. It's kept behind a pointer so that
 // rows without one take hardly any more memory.
-pub data Entry { name: Text, picture: Picture, box: Dimensions, record: Frozen<Recipe>? = none }
+pub data Entry {
+  name: Text,
+  picture: Picture,
+  box: Dimensions,
+  block: Block? = none,
+  record: Frozen<Recipe>? = none,
+}
 
 const columns: [Text; 10] = [
   "name", "width", "height", "orientation", "mark_x", "mark_y", "mark_width", "mark_height",
@@ -44,6 +51,7 @@ pub fn parse(bytes: [u8]) -> List<Entry> {
   header = copy reader.row
   sheet.check_header(header, columns, reader.line)
   has_records = check_record_columns(header, reader.line)
+  has_blocks = check_block_column(header, reader.line)
   prove bytes_of(header) == rows[0]
 
   var entries = List<Entry>()
@@ -57,7 +65,10 @@ pub fn parse(bytes: [u8]) -> List<Entry> {
     invariant if is_good { csv.is_table(reader.remaining(), ',', no_limit) }
 
     prove bytes_of(reader.row) == rows[entries.size + 1]
-    entry = read_entry(header, reader.row, has_records) catch e { fail e.on_line(reader.line) }
+    entry = read_entry(header, reader.row, has_records, has_blocks) catch e {
+      fail e.on_line(reader.line)
+    }
+
     entries.push(entry)
   }
 
@@ -82,8 +93,21 @@ fn check_record_columns(header: [Text], line: Int) -> Bool {
   true
 }
 
-fn read_entry(header: [Text], row: [Text], has_records: Bool) -> Entry {
+// Returns whether the header has the column for blocks.
+fn check_block_column(header: [Text], line: Int) -> Bool {
+  claim succeeds == has_block_once_at_most(bytes_of(header))
+  claim if succeeds { result == bytes_of(header).has("jpeg_block".bytes) }
+
+  if header.count(name => name == "jpeg_block") > 1 {
+    fail Invalid { message: "two columns are named jpeg_block, on line {line}" }
+  }
+
+  header.has("jpeg_block")
+}
+
+fn read_entry(header: [Text], row: [Text], has_records: Bool, has_blocks: Bool) -> Entry {
   proved require has_records or has_no_record_column(bytes_of(header))
+  proved require has_blocks or not bytes_of(header).has("jpeg_block".bytes)
 
   claim if succeeds { is_read_from(result, bytes_of(header), bytes_of(row)) }
   claim if is_good_row(bytes_of(header), bytes_of(row)) { succeeds }
@@ -113,7 +137,19 @@ fn read_entry(header: [Text], row: [Text], has_records: Bool) -> Entry {
   picture = Picture.marked(stored, orientation, mark)
     else fail BadRow { reason: "the marked area reaches outside the upright picture" }
 
-  Entry { name, picture, box, record: if has_records { read_record(header, row) } else { none } }
+  block = if has_blocks { read_block(header, row) } else { none }
+  record = if has_records { read_record(header, row) } else { none }
+  Entry { name, picture, box, block, record }
+}
+
+fn read_block(header: [Text], row: [Text]) -> Block? {
+  require row.size == header.size
+
+  claim if succeeds { is_block_in(result, bytes_of(header), bytes_of(row)) }
+  claim if has_good_block(bytes_of(header), bytes_of(row)) { succeeds }
+
+  if cell(header, row, "jpeg_block").is_empty() { return none }
+  u8(number(header, row, "jpeg_block", 1, max_block))
 }
 
 fn read_record(header: [Text], row: [Text]) -> Frozen<Recipe>? {
@@ -141,6 +177,22 @@ pub spec fn has_good_shape(rows: [List<List<u8>>]) -> Bool {
 spec fn is_good_header(header: [List<u8>]) -> Bool {
   sheet.has_each_once(header, columns)
     and (has_no_record_column(header) or sheet.has_each_once(header, record_columns))
+    and has_block_once_at_most(header)
+}
+
+spec fn has_block_once_at_most(header: [List<u8>]) -> Bool {
+  header.count(name => name == "jpeg_block".bytes) <= 1
+}
+
+// This mustn't use the limit that it checks.
+spec fn has_good_block(header: [List<u8>], row: [List<u8>]) -> Bool {
+  cell_under(header, row, "jpeg_block") == "" or 1 <= plain_number(header, row, "jpeg_block") <= 64
+}
+
+spec fn is_block_in(block: Block?, header: [List<u8>], row: [List<u8>]) -> Bool {
+  is_empty = cell_under(header, row, "jpeg_block") == ""
+  side = block else return is_empty
+  not is_empty and reads_as(header, row, "jpeg_block", side)
 }
 
 spec fn has_no_record_column(header: [List<u8>]) -> Bool {
@@ -182,6 +234,7 @@ spec fn is_good_row(header: [List<u8>], row: [List<u8>]) -> Bool {
     and 0 <= y < bottom <= down
     and is_side(plain_number(header, row, "box_width"))
     and is_side(plain_number(header, row, "box_height"))
+    and has_good_block(header, row)
     and has_good_record(header, row)
 }
 
@@ -206,5 +259,6 @@ spec fn is_read_from(entry: Entry, header: [List<u8>], row: [List<u8>]) -> Bool 
     and reads_as(header, row, "mark_height", mark.height)
     and reads_as(header, row, "box_width", entry.box.width)
     and reads_as(header, row, "box_height", entry.box.height)
+    and is_block_in(entry.block, header, row)
     and is_record_in(entry.record, header, row)
 }

@@ -1,5 +1,7 @@
 import random
-import ./helpers { catalog_of, generated_picture, picture, recorded_catalog_of, rect, size }
+import ./helpers {
+  catalog_of, generated_picture, picture, recorded_catalog_of, rect, size, with_block_column,
+}
 import ./picture as pictures { Orientation }
 import ./transform
 
@@ -92,7 +94,14 @@ test "a bad row's line counts blank lines, and those inside a name" {
   expect refusal(catalog_of(["\"two\nlines\",1,1,1,0,0,1,1,1,1", "", row])) == message
 }
 
-data Draw { name: Name, upright: Dimensions, orientation: Orientation, seed: Rect, box: Dimensions }
+data Draw {
+  name: Name,
+  upright: Dimensions,
+  orientation: Orientation,
+  seed: Rect,
+  box: Dimensions,
+  block: Block?,
+}
 
 // There are few of these, so that they're often repeated.
 table OtherColumn | heading: Str {
@@ -122,6 +131,7 @@ test "any entries read back exactly, whatever the columns' order and the other c
   first: Draw,
   rest: List<Draw>,
   others: List<(OtherColumn, Text)>,
+  has_blocks: Bool,
   order_seed: u32,
   line_ending: csv.LineEnding,
 ) {
@@ -129,11 +139,16 @@ test "any entries read back exactly, whatever the columns' order and the other c
     name: draw.name,
     picture: generated_picture(draw.upright, draw.orientation, draw.seed),
     box: draw.box,
+    block: if has_blocks { draw.block } else { none },
   })
 
   var out = csv.Writer.for_programs(',', line_ending)
   for index, entry in entries {
     var cells = entry.named_cells(), rng = random.new(order_seed)
+    if has_blocks {
+      cells.push(("jpeg_block", entry.block.map(side => "{side}") else ""))
+    }
+
     for (column, cell) in others { cells.push((column.heading, cell)) }
     rng.shuffle(edit cells)
     if index == 0 { out.write_row(cells.map(cell => cell.0)) }
@@ -236,4 +251,23 @@ test "a header with any column of a record needs all four, once each" {
   expect refusal(header.replace(",{column}", "")) == "there's no column {column}"
   expect refusal("{header},{column}") == "two columns are named {column}, on line 1"
   expect refusal("{catalog_of([]).trim_end()},{column}").starts_with("there's no column made_")
+}
+
+fn with_block(text: Str) -> Text {
+  with_block_column(catalog_of(["a,1,1,1,0,0,1,1,1,1,{text}"]))
+}
+
+test "a row has a block only if its cell is filled, and that's spelled like any other number" {
+  expect parse(with_block(each("16", " 16\t", "+16", "016", "16.0")))[0].block == 16
+  expect parse(with_block(""))[0].block is none
+}
+
+test "a block is a whole number from 1 to 64" {
+  for text in ["0", "65", "-8", "272"] {
+    expect refusal(with_block(text)) == "jpeg_block: must be 1 to 64, on line 2"
+  }
+
+  for text in [" ", "8.5", "8.000", "16x8", "none"] {
+    expect refusal(with_block(text)) == "jpeg_block: must be a whole number, on line 2"
+  }
 }

@@ -27,6 +27,12 @@ pub fn recorded_catalog_of(rows: [Text]) -> Text {
   text
 }
 
+// Adds the column `jpeg_block` to a catalog whose rows already end with its cell.
+pub fn with_block_column(catalog: Str) -> Text {
+  (header, rows) = catalog.cut('\n')
+  "{header},jpeg_block\n{rows else ""}"
+}
+
 // A DONE file with these lines.
 pub fn done_of(lines: [Text]) -> Text {
   var text = "row,name,crop,flip,turn,size\n"

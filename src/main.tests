@@ -1,7 +1,9 @@
 // These tests run the real main, and the real Go module, on a simulated machine.
 import server/scenarios { CommandResult, run_command, start_command, write_file }
 import ./geometry { Rect }
-import ./helpers { catalog_of, done_of, generated_picture, recorded_catalog_of, rect, size }
+import ./helpers {
+  catalog_of, done_of, generated_picture, recorded_catalog_of, rect, size, with_block_column,
+}
 import ./model
 import ./picture { Orientation }
 import ./transform { QuarterTurns }
@@ -189,6 +191,22 @@ test "record spells a line as crops would, even if it's no longer right" with sc
   })
 }
 
+test "record keeps a block's text, and doesn't move a crop from DONE to it" with scenarios {
+  a = "a.jpg,400,300,1,150,100,100,100,100,100,16.0"
+  b = "b.png,400,300,1,150,100,100,100,100,100,"
+  expected = """
+    {catalog_of([]).trim_end()},jpeg_block,made_crop,made_flip,made_turn,made_size
+    {a},300x300+50+0,no,0,100x100
+    {b},,,,
+
+    """
+  with_tool(() => {
+    write_file("c.csv", with_block_column(catalog_of([a, b])))
+    expect run_command("record c.csv -", input: done_of(["1,a.jpg,300x300+50+0,no,0,100x100"]))
+      == CommandResult { stdout: expected }
+  })
+}
+
 test "a mistake in DONE prints nothing, and says where it is" with scenarios {
   made = done_of(["4,c.jpg,300x300+100+0,no,270,100x100", "1,b.jpg,300x300+100+0,no,180,100x100"])
   with_tool(() => {
@@ -230,6 +248,21 @@ test "a bad record is a mistake for every command" with scenarios {
         exit_code: 1,
         stderr: "thumbcrop: made_size: is empty, but the rest of the record isn't, on line 2\n",
       }
+  })
+}
+
+test "a bad block, or a second column of them, is a mistake for every command" with scenarios {
+  row = "a.jpg,400,300,1,150,100,100,100,100,100"
+  (input, message) = each(
+    (catalog_of(["{row},0"]), "jpeg_block: must be 1 to 64, on line 2"),
+    (catalog_of(["{row},65"]), "jpeg_block: must be 1 to 64, on line 2"),
+    (with_block_column(catalog_of(["{row},16,16"])), "two columns are named jpeg_block, on line 1"),
+  )
+  with_tool(() => {
+    for command in ["crops -", "stale -", "batch -", "record - none.csv"] {
+      expect run_command(command, input: with_block_column(input))
+        == CommandResult { exit_code: 1, stderr: "thumbcrop: {message}\n" }
+    }
   })
 }
 
