@@ -130,6 +130,90 @@ test "batch leaves out what gains nothing before it counts to its limit" with sc
   })
 }
 
+test "crops starts each crop on its row's block" with scenarios {
+  input = with_block_column(catalog_of([
+    "a.jpg,400,300,1,163,100,100,100,100,100,16",
+    "b.jpg,400,300,1,163,100,100,100,100,100,8.0",
+    "c.jpg,400,300,1,164,100,100,100,100,100,16",
+    "d.png,400,300,1,163,100,100,100,100,100,",
+    "e.jpg,400,300,1,163,100,100,100,100,100,1",
+    "f.jpg,400,300,1,163,100,100,100,100,100,64",
+    "harbor.jpg,4000,3000,1,2900,1200,600,500,200,200,16",
+  ]))
+  expected = """
+    name,crop,flip,turn,size,lost_percent
+    a.jpg,300x300+48+0,no,0,100x100,0.00
+    b.jpg,300x300+56+0,no,0,100x100,0.00
+    c.jpg,300x300+64+0,no,0,100x100,0.00
+    d.png,300x300+63+0,no,0,100x100,0.00
+    e.jpg,300x300+63+0,no,0,100x100,0.00
+    f.jpg,300x300+0+0,no,0,100x100,0.00
+    harbor.jpg,3000x3000+992+0,no,0,200x200,0.00
+
+    """
+  with_tool(() => {
+    expect run_command("crops -", input: input) == CommandResult { stdout: expected }
+  })
+}
+
+test "a block counts stored pixels, whatever the orientation" with scenarios {
+  input = """
+    jpeg_block,{catalog_of([]).trim_end()}
+    16,three.jpg,400,300,3,130,100,100,100,100,100
+    16,six.jpg,400,300,6,100,130,100,100,100,100
+    16,eight.jpg,400,300,8,100,130,100,100,100,100
+    16,tall.jpg,300,400,1,100,130,100,100,100,100
+    16,four.jpg,300,400,4,100,130,100,100,100,100
+
+    """
+  expected = """
+    name,crop,flip,turn,size,lost_percent
+    three.jpg,300x300+64+0,no,180,100x100,0.00
+    six.jpg,300x300+16+0,no,90,100x100,0.00
+    eight.jpg,300x300+64+0,no,270,100x100,0.00
+    tall.jpg,300x300+0+16,no,0,100x100,0.00
+    four.jpg,300x300+0+64,yes,180,100x100,0.00
+
+    """
+  with_tool(() => {
+    expect run_command("crops -", input: input) == CommandResult { stdout: expected }
+  })
+}
+
+test "a block moves today's crop and not the old one, so it can list a row" with scenarios {
+  input = """
+    {catalog_of([]).trim_end()},jpeg_block,made_crop,made_flip,made_turn,made_size
+    old.jpg,400,300,1,150,100,100,100,100,100,16,,,,
+    even.jpg,400,300,1,164,100,100,100,100,100,16,,,,
+    done.jpg,400,300,1,150,100,100,100,100,100,16,300x300+48+0,no,0,100x100
+    before.jpg,400,300,1,150,100,100,100,100,100,16,300x300+50+0,no,0,100x100
+    cut.jpg,400,300,3,50,100,100,100,100,100,16,,,,
+    none.png,400,300,1,150,100,100,100,100,100,,,,,
+
+    """
+  stale = """
+    name,size,old_crop,old_lost_percent,new_crop,new_lost_percent
+    cut.jpg,100x100,300x300+0+0,50.00,300x300+96+0,0.00
+    old.jpg,100x100,300x300+50+0,0.00,300x300+48+0,0.00
+    before.jpg,100x100,300x300+50+0,0.00,300x300+48+0,0.00
+
+    """
+  gains = done_of(["5,cut.jpg,300x300+96+0,no,180,100x100"])
+  with_tool(() => {
+    expect run_command("stale -", input: input) == CommandResult { stdout: stale }
+    expect run_command("batch - --gains-only", input: input) == CommandResult { stdout: gains }
+  })
+}
+
+test "a block that would cut the mark neither moves the crop nor lists the row" with scenarios {
+  input = with_block_column(catalog_of(["edge.jpg,400,300,1,300,100,100,100,100,100,16"]))
+  crops = "name,crop,flip,turn,size,lost_percent\nedge.jpg,300x300+100+0,no,0,100x100,0.00\n"
+  with_tool(() => {
+    expect run_command("crops -", input: input) == CommandResult { stdout: crops }
+    expect run_command("batch -", input: input) == CommandResult { stdout: done_of([]) }
+  })
+}
+
 test "a limit has to be a whole number from 1" with scenarios {
   with_tool(() => {
     for limit in ["0", "00", "-1", "1.5", "2.0", "ten", ""] {

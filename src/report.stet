@@ -1,7 +1,6 @@
 // Writes the commands' results as CSV.
 
 import csv
-import ./crop
 import ./geometry { Dimensions, Rect }
 import ./loss
 import ./picture { Picture }
@@ -32,13 +31,14 @@ fn crops_row(thumbnail: Thumbnail) -> [Text; 6] {
   claim spells_size(result[4], thumbnail.size)
   claim spells_loss(result[5], thumbnail.picture, thumbnail.crop)
 
-  // Following the `flip` and `turn` columns makes the crop into the upright window.
+  // Following the `flip` and `turn` columns makes the crop into a window on the upright picture.
   claim gives_window(
     thumbnail.picture,
     thumbnail.crop,
     result[2],
     result[3],
-    crop.window(thumbnail.picture, thumbnail.size),
+    picture.to_upright(thumbnail.picture.orientation)
+      .apply(thumbnail.crop, thumbnail.picture.stored),
   )
 
   (flip, turn) = flip_and_turn(thumbnail.picture)

@@ -1,7 +1,7 @@
 // Plans a thumbnail, with the old module's size and the new crop.
 
 import ./catalog { Entry }
-import ./crop
+import ./crop { Block }
 import ./geometry { Dimensions, Rect }
 import ./legacy { Legacy, Source }
 import ./picture { Picture }
@@ -12,10 +12,11 @@ pub type Thumbnail {
   pub readonly picture: Picture,
   pub readonly size: Dimensions,
   pub readonly crop: Rect,
+  block: Block?,
   record: Frozen<Recipe>?,
 }
   // So all that's proved of `crop.choose` holds for every thumbnail.
-  claim @crop == crop.choose(@picture, @size)
+  claim @crop == crop.choose(@picture, @size, @block)
 
 pub fn plan_all(entries: [Entry]) -> List<Thumbnail> {
   claim are_planned_for(result, entries)
@@ -31,7 +32,8 @@ pub fn plan(entry: Entry) -> Thumbnail {
     name: entry.name,
     picture: entry.picture,
     size,
-    crop: crop.choose(entry.picture, size),
+    crop: crop.choose(entry.picture, size, entry.block),
+    block: entry.block,
     record: entry.record,
   }
 }
@@ -45,7 +47,9 @@ pub fn Thumbnail.recipe(self) -> Recipe {
 
 // A record plays no part in today's recipe. So once that's recorded, the two are the same.
 pub proof fn recipe_ignores_the_record(before: Thumbnail, after: Thumbnail) {
-  require after.picture == before.picture and after.size == before.size
+  require after.picture == before.picture
+    and after.size == before.size
+    and after.block == before.block
 
   claim after.recipe() == before.recipe()
 }
@@ -76,11 +80,12 @@ pub spec fn are_planned_for(thumbnails: [Thumbnail], entries: [Entry]) -> Bool {
     and every i, planned in thumbnails { planned.is_planned_for(entries[i]) }
 }
 
-// Whether this has the entry's name, picture and record, and the size that the old module chose for
-// it.
+// Whether this has the entry's name, picture, block and record, and the size that the old module
+// chose for it.
 spec fn Thumbnail.is_planned_for(self, entry: Entry) -> Bool {
   @name == entry.name
     and @picture == entry.picture
+    and @block == entry.block
     and @record == entry.record
     and any Legacy.output_size(source, box) returned size {
       is_source_of(source, entry.picture) and box == entry.box and @size == size
