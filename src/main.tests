@@ -375,17 +375,35 @@ data Draw {
   orientation: Orientation,
   seed: Rect,
   box: (SmallSide, SmallSide),
+  block: SmallSide?,
 }
 
 fn Draw.case(self, name: Str) -> model.Case {
   upright = size(@upright.0, @upright.1)
   mark = generated_picture(upright, @orientation, @seed).mark
-  model.Case { name, upright, orientation: @orientation, mark, box: size(@box.0, @box.1) }
+  model.Case {
+    name,
+    upright,
+    orientation: @orientation,
+    mark,
+    box: size(@box.0, @box.1),
+    block: @block,
+  }
 }
 
-test "both commands match a model that moves real pixels" (draws: List<Draw>) with scenarios {
-  cases = List.filled_by(draws.size, index => draws[index].case("{index}.jpg"))
-  input = catalog_of(cases.map(case => case.row()))
+test "both commands match a model that moves real pixels" (draws: List<Draw>, has_blocks: Bool)
+    with scenarios {
+  cases = List.filled_by(draws.size, index => {
+    case = draws[index].case("{index}.jpg")
+    if has_blocks { case } else { model.Case { ..case, block: none } }
+  })
+
+  input = if has_blocks {
+    with_block_column(catalog_of(cases.map(case => case.row_with_block())))
+  } else {
+    catalog_of(cases.map(case => case.row()))
+  }
+
   crops = model.crops(cases)
   stale = model.stale(cases)
   with_tool(() => {
@@ -399,6 +417,7 @@ type History =
   | never_recorded
   | up_to_date
   | mark_moved(Rect)
+  | block_changed(SmallSide?)
   | other_crop(SmallSide, SmallSide, SmallSide, SmallSide)
   | any_crop(Rect)
   | other_way_up(Bool, QuarterTurns)
@@ -410,6 +429,7 @@ fn History.record(self, draw: Draw) -> model.Made? {
     :never_recorded => none
     :up_to_date => today
     :mark_moved(seed) => Draw { ..draw, seed }.case("").today()
+    :block_changed(block) => Draw { ..draw, block }.case("").today()
     :other_crop(x, y, width, height) => model.Made {
       ..today,
       crop: rect(x - 1, y - 1, width, height),
@@ -430,10 +450,14 @@ fn recorded_cases(draws: [(Draw, History)]) -> List<model.Case> {
   })
 }
 
+fn full_catalog_of(cases: [model.Case]) -> Text {
+  with_block_column(recorded_catalog_of(cases.map(case => case.full_row())))
+}
+
 test "with records, the reports still match the model" (draws: List<(Draw, History)>)
     with scenarios {
   cases = recorded_cases(draws)
-  input = recorded_catalog_of(cases.map(case => case.row_with_record()))
+  input = full_catalog_of(cases)
   crops = model.crops(cases)
   stale = model.stale(cases)
   with_tool(() => {
@@ -452,7 +476,7 @@ fn batch_command(gains_only: Bool, limit: SmallSide?) -> Text {
 test "batch matches the model" (draws: List<(Draw, History)>, gains_only: Bool, limit: SmallSide?)
     with scenarios {
   cases = recorded_cases(draws)
-  input = recorded_catalog_of(cases.map(case => case.row_with_record()))
+  input = full_catalog_of(cases)
   batch = model.batch(cases, model.chosen(cases, gains_only, limit))
   with_tool(() => {
     expect run_command(batch_command(gains_only, limit), input: input)
@@ -467,7 +491,7 @@ test "what's recorded from a batch is no longer listed, and the rest is listed a
   made_bits: u64,
 ) with scenarios {
   cases = recorded_cases(draws)
-  input = recorded_catalog_of(cases.map(case => case.row_with_record()))
+  input = full_catalog_of(cases)
   chosen = model.chosen(cases, gains_only, limit)
   is_made = List.filled_by(
     cases.size,

@@ -11,6 +11,7 @@ pub data Case {
   orientation: Int,
   mark: Rect,
   box: Dimensions,
+  block: Int? = none,
   record: Made? = none,
 }
 
@@ -107,11 +108,21 @@ fn Case.stored_places(self, area: Rect) -> List<(Int, Int)> {
   places
 }
 
-fn Case.new_crop(self) -> Rect {
+fn Case.centered_crop(self) -> Rect {
   places = @stored_places(@window())
   (left, top) = places[0]
   (right, bottom) = places[places.size - 1]
   rect(left, top, right - left + 1, bottom - top + 1)
+}
+
+// Slides the crop to a block a pixel at a time, and puts it back if less of the mark is left.
+fn Case.new_crop(self) -> Rect {
+  centered = @centered_crop()
+  block = @block else return centered
+  var moved = centered
+  while moved.x % block != 0 { moved.x -= 1 }
+  while moved.y % block != 0 { moved.y -= 1 }
+  if @kept(moved) < @kept(centered) { centered } else { moved }
 }
 
 pub fn Case.today(self) -> Made {
@@ -148,7 +159,11 @@ fn Made.cells(self) -> Text {
   "{crop_text(@crop)},{@flip_and_turn},{@size.width}x{@size.height}"
 }
 
-pub fn Case.row_with_record(self) -> Text { "{@row()},{@record?.cells() else ",,,"}" }
+fn Case.block_cell(self) -> Text { @block.map(side => "{side}") else "" }
+
+pub fn Case.row_with_block(self) -> Text { "{@row()},{@block_cell()}" }
+
+pub fn Case.full_row(self) -> Text { "{@row()},{@record?.cells() else ",,,"},{@block_cell()}" }
 
 pub fn crops(cases: [Case]) -> Text {
   var text = "name,crop,flip,turn,size,lost_percent\n"

@@ -103,6 +103,14 @@ def reference(row):
     return f"{size[0]}x{size[1]}", old_crop, new_crop
 
 
+def on_block(row, crop_text, block):
+    if not block:
+        return crop_text
+    width, height, x, y = numbers(crop_text)
+    moved = f"{width}x{height}+{x // block * block}+{y // block * block}"
+    return moved if lost_share(row, moved) <= lost_share(row, crop_text) else crop_text
+
+
 def percent(share):
     hundredths = round_half_up(share * 10_000)
     if 0 < share < 1:
@@ -183,3 +191,24 @@ with open("recorded.csv", "w") as file:
 
 made = {line["name"] for line in done}
 assert run("stale", file="recorded.csv") == [line for line in stale if line["name"] not in made]
+
+# Every seventh row is given a block, or an empty cell. The old crops stay where they were.
+sample = range(0, len(catalog), 7)
+blocks = {index: rng.choice(["", 8, 16, 64, rng.randint(1, 64)]) for index in sample}
+with open("blocks.csv", "w") as file:
+    print(HEADER, "jpeg_block", sep=",", file=file)
+    for index, block in blocks.items():
+        print(index, *catalog[index], block, sep=",", file=file)
+
+on_blocks = {index: on_block(catalog[index], expected[index][2], blocks[index]) for index in blocks}
+assert sum(crop != expected[index][2] for index, crop in on_blocks.items()) > 1000
+assert run("crops", file="blocks.csv") == [
+    {**crops[index], "crop": crop} for index, crop in on_blocks.items()
+]
+
+listed = run("stale", file="blocks.csv")
+assert sorted((int(line["name"]), line["old_crop"], line["new_crop"]) for line in listed) == [
+    (index, expected[index][1], crop)
+    for index, crop in on_blocks.items()
+    if crop != expected[index][1]
+]
