@@ -30,6 +30,9 @@ pub fn choose(picture: Picture, size: Dimensions, block: Block? = none) -> Rect 
     }
   }
 
+  // Even if there's no room for them all, it keeps as many as it can.
+  claim keeps_all_it_can(picture, result)
+
   // With no block, it shows the window's pixels, and no others.
   claim if block is none {
     every x: Int, y: Int {
@@ -49,9 +52,35 @@ pub fn choose(picture: Picture, size: Dimensions, block: Block? = none) -> Rect 
   centered = picture.to_stored(window(picture, size))
   side = block else return centered
   moved = Rect { ..centered, x: centered.x - centered.x % side, y: centered.y - centered.y % side }
+  proof no_worse_keeps_all_it_can(picture, centered, moved)
 
   // Keeping the mark outranks starting on a block.
   if loss.of(picture, moved).lost > loss.of(picture, centered).lost { centered } else { moved }
+}
+
+// Whether the crop has as many of the mark's columns as it has room for, and as many rows.
+spec fn keeps_all_it_can(picture: Picture, crop: Rect) -> Bool {
+  mark = picture.to_stored(picture.mark)
+  mark.intersection(crop) is some(kept)
+    and kept.width == min(mark.width, crop.width)
+    and kept.height == min(mark.height, crop.height)
+}
+
+// Neither side of what's kept can grow, so if its area doesn't shrink, neither side does.
+proof fn no_worse_keeps_all_it_can(picture: Picture, best: Rect, other: Rect) {
+  require keeps_all_it_can(picture, best), other.dimensions() == best.dimensions()
+
+  claim if loss.of(picture, other).lost <= loss.of(picture, best).lost {
+    keeps_all_it_can(picture, other)
+  }
+
+  spec mark = picture.to_stored(picture.mark)
+  spec columns = min(mark.width, best.width)
+  spec rows = min(mark.height, best.height)
+  if mark.intersection(other) is some(kept) {
+    mul_monotonic(kept.width, columns, kept.height)
+    mul_monotonic(kept.height, rows, columns)
+  }
 }
 
 // Returns the part of the upright picture that a thumbnail of this size shows, if no block moves
@@ -120,6 +149,8 @@ pub proof fn no_other_crop_is_needed_to_hold_the_mark(
   require other.contains(picture.mark)
 
   claim if picture.mark.has_pixel(x, y) { picture.shows(choose(picture, size, block), x, y) }
+
+  prove scale.has_room_for(picture.mark.dimensions(), size, picture.upright())
 }
 
 // Even if the mark can't be kept whole, no crop of the same size or smaller keeps more of it.
