@@ -78,8 +78,8 @@ proof fn no_worse_keeps_all_it_can(picture: Picture, best: Rect, other: Rect) {
   spec columns = min(mark.width, best.width)
   spec rows = min(mark.height, best.height)
   if mark.intersection(other) is some(kept) {
-    mul_monotonic(kept.width, columns, kept.height)
-    mul_monotonic(kept.height, rows, columns)
+    mul_monotonic(kept.width, columns, kept.height)  // Fewer columns would be less area.
+    mul_monotonic(kept.height, rows, columns)        // So would fewer rows.
   }
 }
 
@@ -169,7 +169,6 @@ pub proof fn no_other_crop_loses_less(
   spec mark = picture.to_stored(picture.mark)
   spec columns = min(mark.width, chosen.width)
   spec rows = min(mark.height, chosen.height)
-  prove mark.intersection(chosen) is some(kept) and kept.width == columns and kept.height == rows
   if other.width <= chosen.width and other.height <= chosen.height {
     if mark.intersection(other) is some(kept) {
       mul_monotonic(kept.width, columns, kept.height)
