@@ -29,6 +29,7 @@ A catalog is a CSV file with a row for each stored thumbnail:
 | `orientation` | Its EXIF orientation, from 1 to 8 |
 | `mark_…` | The area that should stay visible, from the top left of the **upright** picture |
 | `box_…` | The size that the thumbnail was asked to fill |
+| `jpeg_block` | Optional: the side of the picture's [JPEG blocks](#jpeg-blocks), or empty if it has none |
 | `made_…` | Optional: the [record](#records) of how the stored thumbnail was made |
 
 Sides go from 1 to 2,147,483,647. Columns may be in any order, and others are ignored. To read
@@ -55,6 +56,21 @@ It exits with 1 for a mistake in a file, 2 for a wrong command or a file that ca
 if the output couldn't be written. A closed pipe, as with `| head`, ends it quietly with 141, and a
 panic with 101. A report on a million rows with short names takes 5 to 10 seconds and up to 600 MB,
 and recording a million lines takes about 2 seconds.
+
+## JPEG blocks
+
+A JPEG is stored in blocks, usually of 8 or 16 pixels, and a crop that starts at the corner of one
+can be copied out without compressing it again. A catalog may have the column `jpeg_block` once. Each
+cell is empty or a whole number from 1 to 64, and anything else is a mistake for every command.
+
+A block moves today's crop left and up until its X and Y, in stored pixels, are multiples of the
+block. With 16, `300x300+63+0` becomes `300x300+48+0`.
+
+**The marked area comes first.** If moving a crop would lose more of the mark, it stays where it is.
+So check a crop's X and Y before you count on copying it out.
+
+A block doesn't move an old crop, or one in DONE. So giving a row a block can put it on the list,
+though `--gains-only` leaves it out if that's all that has changed.
 
 ## Working through the list
 
@@ -107,13 +123,15 @@ isn't inside the picture, the picture was replaced, so `old_crop` is empty and t
 
 ## What's proved
 
-For every picture, orientation, marked area and size:
+For every picture, orientation, marked area, size and block:
 
 - A new crop lies inside the picture, and is at least one pixel in each direction.
 - It spans the picture in the direction that its shape fills first. In the other it has the
   thumbnail's shape to the nearest pixel, with a half rounded up.
-- No other place in the picture is nearer to the mark's center, and of two that are equally near, it
-  takes the one toward the upright top left.
+- With no block, no other place in the picture is nearer to the mark's center, and of two that are
+  equally near, it takes the one toward the upright top left.
+- A block moves that crop left and up to the nearest multiples, unless it would lose more marked
+  pixels there, and then leaves it alone. Its width and height never change.
 - It keeps every marked pixel whenever a crop with exactly the thumbnail's proportions could. In
   every case, no crop of the same size keeps more of them.
 - Cutting it out, and flipping and turning it as printed, puts each of its pixels where the EXIF
@@ -123,11 +141,12 @@ For every picture, orientation, marked area and size:
 
 For every catalog, if the command exits with 0 (other than for `--help`):
 
-- The header has each of the ten columns once, and the four of a record once each or not at all.
-  Every row is as long as the header.
+- The header has each of the ten columns once, `jpeg_block` once at most, and the four of a record
+  once each or not at all. Every row is as long as the header.
 - For a report, each row below the header became one thumbnail, with exactly that row's name. Each
   number in plain digits is the one under its column's name, and the size is the one that the Go
   module gave. Its record is the one in its four cells, and it has none only if they're all empty.
+  It has a block exactly when it has a `jpeg_block` cell that isn't empty.
 - `crops` printed a header and a line for each thumbnail, in the catalog's order, and nothing else.
 - `stale` compared each thumbnail with its record, or else with the crop that the Go module gave for
   it. It left out those whose crop, flip, turn and size are all today's, and printed a header and
@@ -150,7 +169,8 @@ tested.
 A catalog is never refused if it's valid CSV in UTF-8, its header has each of the ten columns once,
 and each row is as long as the header, with a name, numbers in plain digits that are in range, and a
 marked area that's inside the upright picture and isn't empty. If it has any column of a record, it
-needs all four once, and each row needs them empty or in the forms above, in plain digits. DONE is
+needs all four once, and each row needs them empty or in the forms above, in plain digits. If it
+has `jpeg_block`, it needs that once, with each cell empty or from 1 to 64 in plain digits. DONE is
 never refused if it's as well formed, and each line has a different row, its name and a record.
 
 If either file is refused, the command prints nothing, and exits with 1. Its own arithmetic never
@@ -169,13 +189,14 @@ to be inside its picture. If one isn't, or the module crashes, the command panic
 
 - The Go module and src/legacy.go, so that the sizes and the old crops are the right ones.
 - How a number is read if it isn't in plain digits, such as `400.0`.
-- That an empty name, a turn that's empty or isn't a number, or text that isn't UTF-8 or valid CSV,
-  is refused.
+- That an empty name, a turn that's empty or isn't a number, a block that's above 64 or isn't a
+  number, or text that isn't UTF-8 or valid CSV, is refused.
 - That after a whole round, what was recorded is no longer listed and the rest is listed as before.
 - How `--limit` is read, and the quoting and line ends of what `record` prints.
 - The names in a report's header, the error messages and their lines, and exit codes 2 and 141.
 
 The three reports and the whole round are compared with a model that moves real pixels, on pictures
-with sides up to 16, with and without records. The built program's reports are compared with a
-reference in Python, which works out the sizes and old crops for itself, on 215,000 rows with sides
-up to the limit, and half of that batch is then recorded. Another script records a million lines.
+with sides up to 16, with and without records and blocks. The built program's reports are compared
+with a reference in Python, which works out the sizes and old crops for itself, on 215,000 rows with
+sides up to the limit. Half of that batch is then recorded, and a seventh of the rows are tried again
+with blocks. Another script records a million lines.
