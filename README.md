@@ -126,9 +126,9 @@ isn't inside the picture, the picture was replaced, so `old_crop` is empty and t
 For every picture, orientation, marked area, size and block:
 
 - A new crop lies inside the picture, and is at least one pixel in each direction.
-- It spans the picture in the direction that its shape fills first. In the other it has the
-  thumbnail's shape to the nearest pixel, with a half rounded up.
-- With no block, no other place in the picture is nearer to the mark's center, and of two that are
+- It's the largest crop of the thumbnail's shape. One side spans the picture, and the other is
+  rounded to the nearest pixel, with a half rounded up.
+- With no block, it's centered on the mark as nearly as the picture allows. Of two places that are
   equally near, it takes the one toward the upright top left.
 - A block moves that crop left and up to the nearest multiples, unless it would lose more marked
   pixels there, and then leaves it alone. Its width and height never change.
@@ -136,8 +136,8 @@ For every picture, orientation, marked area, size and block:
   every case, no crop of the same size keeps more of them.
 - Cutting it out, and flipping and turning it as printed, puts each of its pixels where the EXIF
   standard says that it's seen.
-- A loss, old or new, is the share of the marked area that a viewer can't see. It's printed to the
-  nearest hundredth of a percent, except that 0.00 and 100.00 are kept for none and all.
+- A loss, old or new, is the share of today's marked area that the crop leaves out. It's printed to
+  the nearest hundredth of a percent, except that 0.00 and 100.00 are kept for none and all.
 
 For every catalog, if the command exits with 0 (other than for `--help`):
 
@@ -161,20 +161,24 @@ For every catalog, if the command exits with 0 (other than for `--help`):
   four added at the end if they were missing. The rows in DONE have their new records, spelled as in
   `crops`. Every other cell has its exact text, or is empty if it was added.
 
-The four cells that `batch` prints for a thumbnail are today's crop, flip, turn and size. They're
-accepted as a record, and read back as exactly those values, and having a record doesn't change
-today's values. That's why a recorded line is no longer listed, though the whole round is only
-tested.
+A line from `batch` has today's crop, flip, turn and size, and as a record it reads back as exactly
+those. A record doesn't change today's values, as long as the Go module gives the same size again.
+That's why a recorded line is no longer listed, though the whole round is only tested.
 
-A catalog is never refused if it's valid CSV in UTF-8, its header has each of the ten columns once,
-and each row is as long as the header, with a name, numbers in plain digits that are in range, and a
-marked area that's inside the upright picture and isn't empty. If it has any column of a record, it
-needs all four once, and each row needs them empty or in the forms above, in plain digits. If it
-has `jpeg_block`, it needs that once, with each cell empty or from 1 to 64 in plain digits. DONE is
-never refused if it's as well formed, and each line has a different row, its name and a record.
+A catalog is never refused if all of these hold:
 
-If either file is refused, the command prints nothing, and exits with 1. Its own arithmetic never
-overflows.
+- It's valid CSV in UTF-8, with a header as above, and every row is as long as the header.
+- Each row has a name, numbers in plain digits that are in range, and a marked area that's inside the
+  upright picture and isn't empty.
+- Any `jpeg_block` cell is empty, or from 1 to 64 in plain digits.
+- Any record has all four cells empty, or all four in the forms that `crops` prints.
+
+DONE is never refused if it's valid CSV in UTF-8, its header has each of `batch`'s six columns once,
+and each line is as long as the header, with a different `row` in plain digits, that row's name, and
+a record in those forms.
+
+If either file is refused, the command prints nothing on standard output, and exits with 1. Its own
+arithmetic never overflows.
 
 ## Where the proofs stop
 
@@ -185,9 +189,16 @@ nothing of a run that panics or runs out of memory.
 Those answers are checked on every call: sides and offsets have to be in range, and an old crop has
 to be inside its picture. If one isn't, or the module crashes, the command panics.
 
+The proofs are about what the catalog says, so the list can miss or misjudge a stored thumbnail:
+
+- With no record, the old crop and size are worked out from the row as it is today. If its mark, box
+  or picture has changed since the thumbnail was made, its loss may be wrong, or it may not be listed.
+- A picture is treated as replaced only if its recorded crop no longer fits inside it.
+
 ## What's only tested
 
-- The Go module and src/legacy.go, so that the sizes and the old crops are the right ones.
+- The Go module and src/legacy.go, so that the sizes and the old crops are the right ones, and the
+  same on every run.
 - How a number is read if it isn't in plain digits, such as `400.0`.
 - That an empty name, a turn that's empty or isn't a number, a block that's above 64 or isn't a
   number, or text that isn't UTF-8 or valid CSV, is refused.
