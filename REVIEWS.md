@@ -43,3 +43,45 @@ Two more were settled by the ticket on batches, and behave as it says:
 
 - A file that's cut inside its last number is accepted, so a `box_height` of 100 is read as 10.
 - A 1366x768 picture that's marked all over loses a column (0.07%) in a 160x90 thumbnail.
+
+## 2027-01-07, at b6a625a: no bug found
+
+### What I tried, where the last review didn't look
+
+- The Go half: missing, killed or paused during a run, and sharing one core or a busy machine. Each
+  run gave the right answer, or failed with a message and printed nothing.
+- Signals, `nohup`, a terminal, named and nonblocking pipes, closed streams, a reader that stalls,
+  a link to the program, an empty environment, odd file names, and repeated or misspelled options.
+- 25 rounds on one catalog of 1,500 rows, with pictures, orientations, marks, boxes and blocks edited
+  between `batch` and `record`, and each DONE recorded twice. The flips and turns, and which recorded
+  rows were listed, in what order and as gains or not, all matched a model that moves real pixels.
+- 30,000 pairs of a catalog and a DONE, most with random damage, through `record` and a CSV reader of
+  my own. They agreed on every cell, and on what's refused, in which file and, for a row, on which
+  line. That holds if bad CSV is blamed on the line where it shows, which is item 1 below.
+- A million losses in rising, falling, repeating and equal order (5 seconds each), a round of five
+  million rows (up to 41 seconds and 2.3 GB a command), and a round on a 4.5 GB catalog (up to 10
+  seconds and 8.6 GB).
+- README.md's commands, from `stet release` in a fresh clone. Each printed just what it shows.
+
+### For the owner to decide
+
+The five above still stand. These are smaller. The rows have README.md's ten columns, in its order.
+
+1. **A stray opening quote is blamed on a later line that's good.** Take the rows `a`, `b` and `"c, d"`,
+   each followed by `,400,300,3,0,100,100,100,100,100`. In their batch, change line 2's `a` to `"a`.
+   `record` rightly refuses it, but says "there's text after a cell's closing quote, on line 4", where
+   the next quote is. The ticket on batches asked for "the line of the first bad row", which is 2.
+   Should the message give the line on which the row starts?
+2. **Two stray quotes can hide rows without a warning.** Add a last column `note`, and give `a` and `b`
+   a bare `"` there, as a ditto mark typed by hand. That's valid CSV, with `b` inside `a`'s note, so
+   `stale` lists only `a` and exits with 0, though `b` lost all of its mark too.
+3. **README.md's step 3 is safe for only one person at a time.** When two people each ran `record`
+   before either ran `mv`, the first one's records were lost, and that thumbnail was listed again. The
+   `mv` also turned a catalog of mode 600 into 644, and replaced a link, leaving the real catalog as it
+   was. Should the instructions say so?
+4. **Two refusals are hard to act on in a large catalog.** A name in Latin-1, such as `caf\xe9`, gets
+   "the catalog isn't UTF-8" with no line, though DONE gets one. A second `width` column gets "two
+   columns have the same name" without the name.
+5. **A small limit on file size makes it panic, with a misleading message.** After `ulimit -f 100` in
+   bash, `crops` on three rows exits with 101 and "the program has too many open files", even into a
+   pipe. With `ulimit -f 1000` it works.
