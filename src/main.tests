@@ -291,6 +291,19 @@ test "record keeps a block's text, and doesn't move a crop from DONE to it" with
   })
 }
 
+test "a mark that's moved after pinning is noticed" with scenarios {
+  expected = """
+    name,size,old_crop,old_lost_percent,new_crop,new_lost_percent
+    a.jpg,100x100,300x300+0+0,100.00,300x300+100+0,0.00
+
+    """
+  with_tool(() => {
+    pinned = run_command("pin -", input: catalog_of(["a.jpg,400,300,1,0,100,100,100,100,100"]))
+    edited = pinned.stdout.replace("a.jpg,400,300,1,0,", "a.jpg,400,300,1,300,")
+    expect run_command("stale -", input: edited) == CommandResult { stdout: expected }
+  })
+}
+
 test "a mistake in DONE prints nothing, and says where it is" with scenarios {
   made = done_of(["4,c.jpg,300x300+100+0,no,270,100x100", "1,b.jpg,300x300+100+0,no,180,100x100"])
   with_tool(() => {
