@@ -525,4 +525,53 @@ test "what's recorded from a batch is no longer listed, and the rest is listed a
   })
 }
 
+test "pinning fills just the empty records, and changes no report" (draws: List<(Draw, History)>)
+    with scenarios {
+  cases = recorded_cases(draws)
+  input = full_catalog_of(cases)
+  pinned = full_catalog_of(cases.map(case => case.pinned()))
+  with_tool(() => {
+    expect run_command("pin -", input: input) == CommandResult { stdout: pinned }
+    for command in ["crops -", "stale -", "batch -", "batch - --gains-only"] {
+      expect run_command(command, input: pinned) == run_command(command, input: input)
+    }
+  })
+}
+
+type Edit =
+  | picture(SmallSide, SmallSide)
+  | orientation(Orientation)
+  | mark(Rect)
+  | box(SmallSide, SmallSide)
+  | block(SmallSide?)
+
+fn Draw.edited(self, edits: [Edit]) -> Draw {
+  var draw = self
+  for change in edits {
+    match change {
+      :picture(width, height) => draw.upright = (width, height)
+      :orientation(orientation) => draw.orientation = orientation
+      :mark(seed) => draw.seed = seed
+      :box(width, height) => draw.box = (width, height)
+      :block(block) => draw.block = block
+    }
+  }
+
+  draw
+}
+
+test "however a pinned row is edited, it's compared with the thumbnail that was really made" (
+  draw: Draw,
+  edits: List<Edit>,
+) with scenarios {
+  before = draw.case("a.jpg")
+  after = model.Case { ..draw.edited(edits).case("a.jpg"), record: before.pinned().record }
+  stale = model.stale([after])
+  with_tool(() => {
+    pinned = run_command("pin -", input: with_block_column(catalog_of([before.row_with_block()])))
+    edited = pinned.stdout.replace(before.row_with_block(), after.row_with_block())
+    expect run_command("stale -", input: edited) == CommandResult { stdout: stale }
+  })
+}
+
 fn range_of(count: Size) -> List<Int> { List.filled_by(count, index => index) }

@@ -131,6 +131,8 @@ pub fn Case.today(self) -> Made {
 
 fn Case.made(self) -> Made { @record else Made { ..@today(), crop: @old_crop() } }
 
+pub fn Case.pinned(self) -> Case { Case { ..self, record: @made() } }
+
 fn Case.is_inside(self, crop: Rect) -> Bool {
   everything = @stored_places(rect(0, 0, @upright.width, @upright.height))
   everything.count(((x, y)) => covers(crop, x, y)) == crop.width * crop.height
