@@ -27,6 +27,10 @@
 10. A block never changes a crop's width or height, or a thumbnail's flip, turn or size. It never
     moves an old crop, whether that's recorded or the old module's.
 11. A row with no block gets the same answers as before there were any.
+12. Pinning changes no cell but the empty records, and nothing that `crops`, `stale` or `batch`
+    prints.
+13. However a pinned row's picture, mark, box or block is edited later, it's listed exactly when
+    today's crop, flip, turn or size differs from what was pinned.
 
 ## Other rules
 - A crop is the largest of its shape, centered on the marked area, and then moved just enough to lie
@@ -59,4 +63,4 @@
 - `record` reports a file that can't be read first, then a mistake in the catalog, and then one in
   DONE. A bad record in the catalog is a mistake even if DONE would replace it.
 - `record` doesn't compare a line with today's crop, or with the picture. `stale` does that later.
-- `record` drops blank lines and a byte-order mark, since they aren't cells.
+- `record` and `pin` drop blank lines and a byte-order mark, since they aren't cells.

@@ -72,6 +72,28 @@ So check a crop's X and Y before you count on copying it out.
 A block doesn't move an old crop, or one in DONE. So giving a row a block can put it on the list,
 though `--gains-only` leaves it out if that's all that has changed.
 
+## Pin before you edit
+
+A row with no [record](#records) is compared with what the old module would make of it as it is now.
+So **pin the catalog before you change any row's picture, orientation, mark or box,** and again after
+adding rows whose thumbnails the old module made.
+
+    $ out/thumbcrop pin photos.csv > pinned.csv
+    $ cat pinned.csv
+    name,width,height,orientation,mark_x,mark_y,mark_width,mark_height,box_width,box_height,made_crop,made_flip,made_turn,made_size
+    harbor.jpg,4000,3000,1,2900,1200,600,500,200,200,3000x3000+1000+0,no,0,200x200
+    team.jpg,4000,3000,3,0,1000,3600,1000,200,200,3000x3000+300+0,no,180,200x200
+    ann.jpg,4000,3000,8,1000,200,800,900,600,200,1000x3000+150+0,no,270,600x200
+
+Use that file as the catalog from then on. Don't send the output straight to photos.csv, which the
+shell would empty before it's read.
+
+`pin` gives each row with no record one for how the old module made it: its old crop, which no block
+moves, with today's flip, turn and size. Every other cell keeps its exact text, existing records
+included, so it's safe to pin again. It changes nothing that `crops`, `stale` or `batch` prints.
+
+**An edit that was made before pinning can't be noticed,** since `pin` takes the row as it finds it.
+
 ## Working through the list
 
 1. Ask for a batch. It has the thumbnails that `stale` lists, in that order. `row` is 1 for the
@@ -102,8 +124,8 @@ though `--gains-only` leaves it out if that's all that has changed.
 
    Either file may be `-`, but not both. DONE is read by the catalog's rules. It's refused if a
    `row` doesn't exist or comes twice, a `name` isn't that row's, or a record can't hold a value.
-   The message then says `DONE`, and gives the line. A row may be edited between steps 1 and 3, but
-   keep the rows in their places, since a line finds its row by number.
+   The message then says `DONE`, and gives the line. A pinned row may be edited between steps 1 and
+   3, but keep the rows in their places, since a line finds its row by number.
 
 4. They're no longer listed. Go back to step 1, until a batch has only its header.
 

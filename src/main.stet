@@ -2,6 +2,7 @@
 // thumbcrop stale CATALOG
 // thumbcrop batch CATALOG [--limit N] [--gains-only]
 // thumbcrop record CATALOG DONE
+// thumbcrop pin CATALOG
 must only panic explicitly
 
 import cli
@@ -20,7 +21,8 @@ type Command =
   | stale(catalog: cli.FileOrDash)  // list the thumbnails to make again, worst first
   // print how to make those thumbnails, in that order
   | batch(catalog: cli.FileOrDash, BatchOptions)
-  | record(RecordFiles)  // print the catalog, with the lines in DONE as records
+  | record(RecordFiles)           // print the catalog, with the lines in DONE as records
+  | pin(catalog: cli.FileOrDash)  // print the catalog, with a record for every row that had none
 
 data BatchOptions {
   limit: Limit?,     // print only the first N
@@ -103,6 +105,23 @@ spec fn is_recorded_catalog(text: Str, files: RecordFiles) -> Bool {
   }
 }
 
+fn pin_catalog(file: cli.FileOrDash) -> Text {
+  bytes = read_all(file)
+  entries = catalog.parse(bytes) catch e { fail Failure.invalid_catalog(e.message) }
+  recording.rewrite(bytes, thumbnail.missing_records(thumbnail.plan_all(entries)))
+}
+
+// Whether the text is the whole catalog, with the records that its own thumbnails were missing.
+spec fn is_pinned_catalog(text: Str, file: cli.FileOrDash) -> Bool {
+  any catalog.parse(input) returned entries {
+    is_all_of(input, file) and any thumbnail.missing_records(thumbnails) returned records {
+      thumbnail.are_planned_for(thumbnails, entries)
+        and thumbnail.are_missing_records(records, thumbnails)
+        and text == recording.rewrite(input, records)
+    }
+  }
+}
+
 fn make_report(command: Command) -> Text {
   // Each report is about the whole catalog, and `batch` picks from what `stale` lists.
   claim if succeeds {
@@ -117,6 +136,7 @@ fn make_report(command: Command) -> Text {
         is_whole_catalog(thumbnails, file) and is_batch_report(result, thumbnails, options)
       }
       :record(files) => is_recorded_catalog(result, files)
+      :pin(file) => is_pinned_catalog(result, file)
     }
   }
 
@@ -132,6 +152,7 @@ fn make_report(command: Command) -> Text {
       report.batch(regeneration.batch(ranked, options.gains_only, options.limit?.count))
     }
     :record(files) => record_done(files)
+    :pin(file) => pin_catalog(file)
   }
 }
 

@@ -16,6 +16,9 @@ const photos = catalog_of([
   "icon.png,64,48,8,8,24,32,16,200,200",
 ])
 
+// Each of these reads the catalog from standard input.
+const every_command: List<Text> = ["crops -", "stale -", "batch -", "record - none.csv", "pin -"]
+
 fn with_tool(scene: fn()) {
   scenarios.run(
     main,
@@ -291,6 +294,49 @@ test "record keeps a block's text, and doesn't move a crop from DONE to it" with
   })
 }
 
+test "pin records the old module's crops, which no block moves" with scenarios {
+  before = """
+    {catalog_of([]).trim_end()},jpeg_block,note
+    a.jpg,400,300,1,0,100,100,100,100,100,,"say ""hi"""
+
+    three.jpg,400.0,300,3,0,100,100,100,100,100,,
+    six.jpg,400,300,6,100,130,100,100,100,100,,x
+    block.jpg,400,300,1,163,100,100,100,100,100,16,
+    small.jpg,80,60,2,0,0,10,10,200,100,,
+
+    """
+  after = """
+    {catalog_of([]).trim_end()},jpeg_block,note,made_crop,made_flip,made_turn,made_size
+    a.jpg,400,300,1,0,100,100,100,100,100,,"say ""hi""",300x300+0+0,no,0,100x100
+    three.jpg,400.0,300,3,0,100,100,100,100,100,,,300x300+0+0,no,180,100x100
+    six.jpg,400,300,6,100,130,100,100,100,100,,x,300x300+30+0,no,90,100x100
+    block.jpg,400,300,1,163,100,100,100,100,100,16,,300x300+63+0,no,0,100x100
+    small.jpg,80,60,2,0,0,10,10,200,100,,,80x40+0+0,yes,0,80x40
+
+    """
+  with_tool(() => {
+    write_file("c.csv", before)
+    expect run_command("pin c.csv") == CommandResult { stdout: after }
+  })
+}
+
+test "pin leaves a record as it's spelled, even if it's no longer right" with scenarios {
+  before = """
+    made_size,made_turn,{catalog_of([]).trim_end()},made_flip,made_crop
+    0100x100,180.0,kept.jpg,400,300,3,0,100,100,100,100,100,no,300x300+100+0
+    ,,eight.jpg,400,300,8,100,0,100,100,100,100,,
+    50x50,0,replaced.jpg,400,300,1,0,0,100,100,100,100,no,600x600+0+0
+
+    """
+  after = before.replace(
+    ",,eight.jpg,400,300,8,100,0,100,100,100,100,,",
+    "100x100,270,eight.jpg,400,300,8,100,0,100,100,100,100,no,300x300+0+0",
+  )
+  with_tool(() => {
+    expect run_command("pin -", input: before) == CommandResult { stdout: after }
+  })
+}
+
 test "a mark that's moved after pinning is noticed" with scenarios {
   expected = """
     name,size,old_crop,old_lost_percent,new_crop,new_lost_percent
@@ -327,7 +373,7 @@ test "record needs two files that it can read, and only one can be standard inpu
 test "nothing is printed if any row is bad" with scenarios {
   with_tool(() => {
     expect run_command(
-      "{each("crops", "stale", "batch")} -",
+      "{each("crops", "stale", "batch", "pin")} -",
       input: photos + "last.jpg,10,10,0,0,0,1,1,5,5\n",
     )
       == CommandResult {
@@ -340,11 +386,10 @@ test "nothing is printed if any row is bad" with scenarios {
 test "a bad record is a mistake for every command" with scenarios {
   input = recorded_catalog_of(["a.jpg,400,300,1,0,0,100,100,100,100,300x300+0+0,no,0,"])
   with_tool(() => {
-    expect run_command(each("crops -", "stale -", "batch -", "record - none.csv"), input: input)
-      == CommandResult {
-        exit_code: 1,
-        stderr: "thumbcrop: made_size: is empty, but the rest of the record isn't, on line 2\n",
-      }
+    expect run_command(each(every_command), input: input) == CommandResult {
+      exit_code: 1,
+      stderr: "thumbcrop: made_size: is empty, but the rest of the record isn't, on line 2\n",
+    }
   })
 }
 
@@ -356,7 +401,7 @@ test "a bad block, or a second column of them, is a mistake for every command" w
     (with_block_column(catalog_of(["{row},16,16"])), "two columns are named jpeg_block, on line 1"),
   )
   with_tool(() => {
-    for command in ["crops -", "stale -", "batch -", "record - none.csv"] {
+    for command in every_command {
       expect run_command(command, input: with_block_column(input))
         == CommandResult { exit_code: 1, stderr: "thumbcrop: {message}\n" }
     }
@@ -365,7 +410,7 @@ test "a bad block, or a second column of them, is a mistake for every command" w
 
 test "a missing file or a wrong command exits with 2" with scenarios {
   with_tool(() => {
-    expect run_command("crops x")
+    expect run_command("{each("crops", "pin")} x")
       == CommandResult { exit_code: 2, stderr: "thumbcrop: \"x\": no such file or folder\n" }
     expect run_command("resize photos.csv").exit_code == 2
     expect run_command("--help").stdout.contains("usage")

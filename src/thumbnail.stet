@@ -61,6 +61,18 @@ pub fn Thumbnail.stored_recipe(self) -> Recipe {
   @record else Recipe { ..@recipe(), crop: @stored_crop() }
 }
 
+// Returns how the old module made each thumbnail that has no record, by `row`, which starts at 1.
+pub fn missing_records(thumbnails: [Thumbnail]) -> Map<Int, Recipe> {
+  claim are_missing_records(result, thumbnails)
+
+  var records = Map<Int, Recipe>()
+  for index, planned in thumbnails {
+    if planned.record is none { records[index + 1] = planned.stored_recipe() }
+  }
+
+  records
+}
+
 // Asks the old module how the stored thumbnail was cut.
 fn Thumbnail.stored_crop(self) -> Rect {
   claim @was_cut_as(result) and @picture.stored.holds(result)
@@ -78,6 +90,17 @@ fn source_of(picture: Picture) -> Source {
 pub spec fn are_planned_for(thumbnails: [Thumbnail], entries: [Entry]) -> Bool {
   thumbnails.size == entries.size
     and every i, planned in thumbnails { planned.is_planned_for(entries[i]) }
+}
+
+// Whether just the thumbnails that have no record are given one, which says how they were made.
+pub spec fn are_missing_records(records: Map<Int, Recipe>, thumbnails: [Thumbnail]) -> Bool {
+  every i, planned in thumbnails {
+    if records.get(i + 1) is some(made) {
+      planned.record is none and planned.was_made_as(made)
+    } else {
+      planned.record is not none
+    }
+  }
 }
 
 // Whether this has the entry's name, picture, block and record, and the size that the old module

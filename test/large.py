@@ -192,6 +192,21 @@ with open("recorded.csv", "w") as file:
 made = {line["name"] for line in done}
 assert run("stale", file="recorded.csv") == [line for line in stale if line["name"] not in made]
 
+# Pinning gives all the other rows their old crops, and the same half is still listed.
+pinned = run("pin", file="recorded.csv")
+assert len(pinned) == len(catalog)
+for index, (row, line) in enumerate(zip(catalog, pinned)):
+    size, old_crop, new_crop = expected[index]
+    record = [new_crop if str(index) in made else old_crop, *TO_UPRIGHT[row[2]], size]
+    assert list(line.values()) == [str(index), *map(str, row), *record], (row, line)
+
+with open("pinned.csv", "w") as file:
+    writer = csv.DictWriter(file, pinned[0].keys())
+    writer.writeheader()
+    writer.writerows(pinned)
+
+assert run("stale", file="pinned.csv") == [line for line in stale if line["name"] not in made]
+
 # Every seventh row is given a block, or an empty cell. The old crops stay where they were.
 sample = range(0, len(catalog), 7)
 blocks = {index: rng.choice(["", 8, 16, 64, rng.randint(1, 64)]) for index in sample}

@@ -48,6 +48,14 @@ END
 expect_exit 0 "$PROGRAM" stale new.csv
 echo name,size,old_crop,old_lost_percent,new_crop,new_lost_percent | diff - out
 
+# A mark that's moved after pinning is noticed.
+"$PROGRAM" pin new.csv | sed 's/,2900,1200,/,0,1200,/' > moved.csv
+expect_exit 0 "$PROGRAM" stale moved.csv
+diff - out <<END
+name,size,old_crop,old_lost_percent,new_crop,new_lost_percent
+harbor.jpg,200x200,3000x3000+1000+0,100.00,3000x3000+0+0,0.00
+END
+
 expect_exit 1 "$PROGRAM" record photos.csv - < /dev/null
 expect_text err "DONE: there's no column row"
 
@@ -65,6 +73,7 @@ if [ -w /dev/full ]; then
   expect_exit 3 sh -c '"$PROGRAM" stale photos.csv > /dev/full'
   expect_text err 'the output is incomplete'
   expect_exit 3 sh -c '"$PROGRAM" batch photos.csv | "$PROGRAM" record photos.csv - > /dev/full'
+  expect_exit 3 sh -c '"$PROGRAM" pin photos.csv > /dev/full'
 fi
 
 expect_exit 0 "$PROGRAM" --help
