@@ -408,6 +408,28 @@ test "a bad block, or a second column of them, is a mistake for every command" w
   })
 }
 
+test "an optional column that's nearly named right is a mistake for every command" with scenarios {
+  (names, row, message) = each(
+    (
+      " made_crop, made_flip, made_turn, made_size",
+      "a,4000,300,1,3900,100,100,100,100,100,300x300+0+0,no,0,100x100",
+      `the column " made_crop" has to be spelled made_crop, on line 1`,
+    ),
+    (
+      "JPEG_block",
+      "b,400,300,1,163,100,100,100,100,100,16",
+      `the column "JPEG_block" has to be spelled jpeg_block, on line 1`,
+    ),
+  )
+  input = "{catalog_of([]).trim_end()},{names}\n{row}\n"
+  with_tool(() => {
+    for command in every_command {
+      expect run_command(command, input: input)
+        == CommandResult { exit_code: 1, stderr: "thumbcrop: {message}\n" }
+    }
+  })
+}
+
 test "a missing file or a wrong command exits with 2" with scenarios {
   with_tool(() => {
     expect run_command("{each("crops", "pin")} x")
