@@ -178,6 +178,15 @@ spec fn is_good_header(header: [List<u8>]) -> Bool {
   sheet.has_each_once(header, columns)
     and (has_no_record_column(header) or sheet.has_each_once(header, record_columns))
     and has_block_once_at_most(header)
+    and every name in header { not is_nearly_optional(name) }
+}
+
+// Whether the name differs from an optional column's, but only in its case or the spaces and tabs
+// around it. This mustn't use the names that it checks.
+spec fn is_nearly_optional(name: [u8]) -> Bool {
+  any column in ["jpeg_block", "made_crop", "made_flip", "made_turn", "made_size"] {
+    name != column.bytes and name.trim_chars(ascii_set(" \t")).equals_no_case_ascii(column.bytes)
+  }
 }
 
 spec fn has_block_once_at_most(header: [List<u8>]) -> Bool {

@@ -271,3 +271,49 @@ test "a block is a whole number from 1 to 64" {
     expect refusal(with_block(text)) == "jpeg_block: must be a whole number, on line 2"
   }
 }
+
+table Padding | text: Str {
+  nothing     | ""
+  space       | " "
+  tab         | "\t"
+  several     | " \t  \t"
+}
+
+test "any other case or padding of an optional column is refused, even beside the right name" (
+  before: Padding,
+  capital_bits: u16,
+  after: Padding,
+  is_first: Bool,
+) {
+  column = each("jpeg_block", "made_crop", "made_flip", "made_turn", "made_size")
+  var name = "{before.text}"
+  for at in 0..column.size {
+    letter = column[at..at + 1]
+    name.add(if ((capital_bits >> at) & 1) == 1 { letter.upper_ascii() } else { "{letter}" })
+  }
+
+  name.add(after.text)
+  if name == column { return }
+
+  full = with_block_column(recorded_catalog_of([])).trim_end().split(',').map(each => "{each}")
+  others = each(full[..10], full.filter(other => other != column), full).join(",")
+  expect refusal(if is_first { "{name},{others}" } else { "{others},{name}" })
+    == "the column \"{name}\" has to be spelled {column}, on line 1"
+}
+
+test "a name that differs in any other way is still ignored" {
+  name = each(
+    "Width",
+    " name",
+    "jpeg block",
+    "jpegblock",
+    "jpeg_blocks",
+    "made_ crop",
+    "made_by",
+    "\"made_crop\n\"",
+    "\u{a0}made_crop",
+    "jpeg_bloc\u{212a}",  // This is the kelvin sign, whose lower case in Unicode is k.
+  )
+  row = "a,1,1,1,0,0,1,1,1,1"
+  expect parse("{catalog_of([]).trim_end()},{name}\n{row},x") == parse(catalog_of([row]))
+}
