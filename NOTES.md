@@ -23,14 +23,16 @@
    longer listed, and all the others are listed as before.
 8. Recording changes no cell but the records of the rows in DONE.
 9. A catalog without records or blocks gets the same `crops` and `stale` as before there were any,
-   and records never change what `crops` prints.
+   unless rule 14 refuses it, and records never change what `crops` prints.
 10. A block never changes a crop's width or height, or a thumbnail's flip, turn or size. It never
     moves an old crop, whether that's recorded or the old module's.
-11. A row with no block gets the same answers as before there were any.
+11. A row with no block gets the same answers as if there were no such column.
 12. Pinning changes no cell but the empty records, and nothing that `crops`, `stale` or `batch`
     prints.
 13. However a pinned row's picture, mark, box or block is edited later, it's listed exactly when
     today's crop, flip, turn or size differs from what was pinned.
+14. A column whose name differs from `jpeg_block` or a record's column only in ASCII case, or in the
+    spaces and tabs around it, is never ignored. The catalog is refused.
 
 ## Other rules
 - A crop is the largest of its shape, centered on the marked area, and then moved just enough to lie
@@ -48,6 +50,7 @@
 - Names are printed exactly, even one that a spreadsheet would run, such as `=1+1`.
 - Blank lines are skipped, and aren't counted in `row`. The last line needs no line break.
 - Columns that are ignored may share a name. A catalog that repeats one that's read is refused.
+- If several optional columns are misspelled, the message names the first.
 - A number may have spaces around it, a sign, and a fraction of zeros, as in `400.0`. But `400.000`
   is refused, since it may mean 400 thousand.
 - The first bad row stops the run, and nothing is printed, so no row is quietly left out.

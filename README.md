@@ -35,6 +35,10 @@ A catalog is a CSV file with a row for each stored thumbnail:
 Sides go from 1 to 2,147,483,647. Columns may be in any order, and others are ignored. To read
 standard input, give `-` as the file.
 
+A name that differs from an optional column's only in the case of its ASCII letters, or in spaces or
+tabs around it, such as `JPEG_block`, is a mistake for every command, even beside the right name. The
+message gives the right spelling.
+
 `stale` lists the thumbnails that would be made differently today, starting with the one that lost
 the greatest share of its marked area. A crop is `WIDTHxHEIGHT+X+Y`, in **stored** pixels.
 

@@ -27,6 +27,8 @@ const columns: [Text; 10] = [
 // A catalog has all of these or none.
 pub const record_columns: recipe.Columns = ["made_crop", "made_flip", "made_turn", "made_size"]
 
+const optional_columns: List<Text> = ["jpeg_block"] + record_columns
+
 pub fn parse(bytes: [u8]) -> List<Entry> {
   // There's an entry for every row below the header, in order, with that row's own values.
   spec rows = csv.table_of(csv.without_bom(bytes, true), ',')
@@ -50,6 +52,7 @@ pub fn parse(bytes: [u8]) -> List<Entry> {
   _ = sheet.next_row(edit reader)
   header = copy reader.row
   sheet.check_header(header, columns, reader.line)
+  check_spelling(header, reader.line)
   has_records = check_record_columns(header, reader.line)
   has_blocks = check_block_column(header, reader.line)
   prove bytes_of(header) == rows[0]
@@ -73,6 +76,25 @@ pub fn parse(bytes: [u8]) -> List<Entry> {
   }
 
   entries
+}
+
+// An optional column that's nearly named right would otherwise be ignored without a word.
+fn check_spelling(header: [Text], line: Int) {
+  claim succeeds == has_no_misspelling(bytes_of(header))
+
+  for name in header {
+    if corrected(name) is some(column) {
+      fail Invalid { message: "the column \"{name}\" has to be spelled {column}, on line {line}" }
+    }
+  }
+}
+
+// Returns the optional column that `name` is a misspelling of, if there is one.
+fn corrected(name: [u8]) -> Text? {
+  claim (result is not none) == is_nearly_optional(name)
+
+  trimmed = name.trim_chars(sheet.padding)
+  optional_columns.first_where(column => name != column and trimmed.equals_no_case_ascii(column))
 }
 
 // Returns whether the header has the columns for records.
@@ -178,7 +200,11 @@ spec fn is_good_header(header: [List<u8>]) -> Bool {
   sheet.has_each_once(header, columns)
     and (has_no_record_column(header) or sheet.has_each_once(header, record_columns))
     and has_block_once_at_most(header)
-    and every name in header { not is_nearly_optional(name) }
+    and has_no_misspelling(header)
+}
+
+spec fn has_no_misspelling(header: [List<u8>]) -> Bool {
+  every name in header { not is_nearly_optional(name) }
 }
 
 // Whether the name differs from an optional column's, but only in its case or the spaces and tabs

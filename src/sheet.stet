@@ -12,7 +12,7 @@ pub fn BadRow.on_line(self, line: Int) -> Invalid {
   Invalid { message: "{@reason}, on line {line}" }
 }
 
-const padding = ascii_set(" \t")
+pub const padding = ascii_set(" \t")
 
 pub fn next_row(edit reader: csv.Reader) -> Bool {
   reader.next() catch e { fail Invalid { message: "{e}" } }
