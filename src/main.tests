@@ -133,6 +133,26 @@ test "batch leaves out what gains nothing before it counts to its limit" with sc
   })
 }
 
+test "gains-only keeps a thumbnail whose old crop has another width or height" with scenarios {
+  input = """
+    {recorded_catalog_of([]).trim_end()},Width
+    a,800,600,1,0,0,100,100,100,100,300x300+0+0,no,0,100x100,x
+    shifted,400,300,1,150,100,100,100,100,100,300x300+40+0,no,0,100x100,x
+    cut,400,300,3,50,100,100,100,100,100,,,,,x
+    taller,400,300,1,150,100,100,100,100,100,300x299+50+0,no,0,100x100,x
+    old,400,300,3,120,100,100,100,100,100,,,,,x
+
+    """
+  expected = done_of([
+    "3,cut,300x300+100+0,no,180,100x100",
+    "1,a,600x600+0+0,no,0,100x100",
+    "4,taller,300x300+50+0,no,0,100x100",
+  ])
+  with_tool(() => {
+    expect run_command("batch - --gains-only", input: input) == CommandResult { stdout: expected }
+  })
+}
+
 test "crops starts each crop on its row's block" with scenarios {
   input = with_block_column(catalog_of([
     "a.jpg,400,300,1,163,100,100,100,100,100,16",
