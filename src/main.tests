@@ -518,6 +518,7 @@ type History =
   | up_to_date
   | mark_moved(Rect)
   | block_changed(SmallSide?)
+  | replaced(SmallSide, SmallSide)
   | other_crop(SmallSide, SmallSide, SmallSide, SmallSide)
   | any_crop(Rect)
   | other_way_up(Bool, QuarterTurns)
@@ -530,6 +531,7 @@ fn History.record(self, draw: Draw) -> model.Made? {
     :up_to_date => today
     :mark_moved(seed) => Draw { ..draw, seed }.case("").today()
     :block_changed(block) => Draw { ..draw, block }.case("").today()
+    :replaced(width, height) => Draw { ..draw, upright: (width, height) }.case("").today()
     :other_crop(x, y, width, height) => model.Made {
       ..today,
       crop: rect(x - 1, y - 1, width, height),

@@ -206,7 +206,10 @@ pub fn chosen(cases: [Case], gains_only: Bool, limit: Int?) -> List<Int> {
     if limit == places.size { break }
     case = cases[index]
     (before, after) = (case.made(), case.today())
-    is_otherwise_right = before.flip_and_turn == after.flip_and_turn and before.size == after.size
+    is_otherwise_right = before.flip_and_turn == after.flip_and_turn
+      and before.size == after.size
+      and before.crop.width == after.crop.width
+      and before.crop.height == after.crop.height
     if gains_only and is_otherwise_right and case.kept(after.crop) <= case.kept(before.crop) {
       continue
     }

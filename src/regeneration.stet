@@ -87,6 +87,8 @@ spec fn gains_nothing(compared: Comparison) -> Bool {
 
   compared.made.transform == compared.thumbnail.recipe().transform
     and compared.made.size == compared.thumbnail.size
+    and compared.made.crop.width == compared.thumbnail.crop.width
+    and compared.made.crop.height == compared.thumbnail.crop.height
     and new_kept <= old_kept
 }
 

@@ -1,7 +1,7 @@
 import ./catalog { Entry }
 import ./geometry { Dimensions, Offset, Rect, Side }
 import ./helpers { generated_picture, picture, rect, size }
-import ./picture as pictures { Picture }
+import ./picture as pictures { Orientation, Picture }
 import ./transform { Transform }
 
 fn with_old_module(name: Str, photo: Picture, box: Dimensions) -> Comparison {
@@ -65,8 +65,8 @@ fn recorded(crop: Rect, way_up: Transform, sides: Dimensions) -> Comparison {
   compare(1, thumbnail.plan(Entry { name: "a", picture: photo, box: size(50, 50), record }))
 }
 
-test "a crop that keeps as much of the mark as today's, or more, is listed but is no gain" {
-  crop = each(rect(0, 0, 100, 100), rect(0, 0, 400, 100))
+test "a crop of today's size that keeps as much of the mark is listed but is no gain" {
+  crop = each(rect(0, 0, 100, 100), rect(100, 0, 100, 100))
   ranked = rank([recorded(crop, transform.unchanged, size(50, 50))])
   expect batch(ranked, false, none).size == 1
   expect batch(ranked, true, none).is_empty()
@@ -76,9 +76,31 @@ test "one more column of the mark, a replaced picture, or a wrong flip, turn or 
   compared = each(
     recorded(rect(101, 0, 100, 100), transform.unchanged, size(50, 50)),
     recorded(rect(0, 0, 401, 100), transform.unchanged, size(50, 50)),
-    recorded(rect(0, 0, 400, 100), transform.flip, size(50, 50)),
-    recorded(rect(0, 0, 400, 100), transform.turn_over, size(50, 50)),
-    recorded(rect(0, 0, 400, 100), transform.unchanged, size(50, 51)),
+    recorded(rect(0, 0, 100, 100), transform.flip, size(50, 50)),
+    recorded(rect(0, 0, 100, 100), transform.turn_over, size(50, 50)),
+    recorded(rect(0, 0, 100, 100), transform.unchanged, size(50, 51)),
   )
   expect batch(rank([compared]), true, none).size == 1
+}
+
+test "a crop of another size is a gain, even if it keeps more of the mark than today's" {
+  compared = recorded(rect(0, 0, 400, 100), transform.unchanged, size(50, 50))
+  expect batch(rank([compared]), true, none).size == 1
+}
+
+type ModestSide = Int where 1 <= it <= 10_000
+type Factor = Int where 2 <= it <= 10_000
+
+test "a picture that's replaced by a scaled-up one is a gain, wherever its mark is" (
+  sides: (ModestSide, ModestSide),
+  factor: Factor,
+  orientation: Orientation,
+  seed: Rect,
+  box: Dimensions,
+) {
+  before = generated_picture(size(sides.0, sides.1), orientation, seed)
+  record = Frozen.of(with_old_module("a", before, box).made)
+  larger = size(before.stored.width * factor, before.stored.height * factor)
+  after = Entry { name: "a", picture: picture(larger, orientation, before.mark), box, record }
+  expect batch(rank([compare(1, thumbnail.plan(after))]), true, none).size == 1
 }
