@@ -33,6 +33,8 @@
     today's crop, flip, turn or size differs from what was pinned.
 14. A column whose name differs from `jpeg_block` or a record's column only in ASCII case, or in the
     spaces and tabs around it, is never ignored. The catalog is refused.
+15. `--gains-only` never leaves out a thumbnail whose old crop has a different width or height from
+    today's.
 
 ## Other rules
 - A crop is the largest of its shape, centered on the marked area, and then moved just enough to lie

@@ -108,8 +108,9 @@ included, so it's safe to pin again. It changes nothing that `crops`, `stale` or
        row,name,crop,flip,turn,size
        3,ann.jpg,1000x3000+2850+0,no,270,600x200
 
-   `--gains-only` leaves out each one whose flip, turn and size are already right, and whose new
-   crop keeps no more marked pixels than the old. `--limit N` prints the first N of what remains.
+   `--gains-only` leaves out each one whose flip, turn and size are already right, whose old crop
+   has the new one's width and height, and whose new crop keeps no more marked pixels than the old.
+   `--limit N` prints the first N of what remains.
 
 2. Make the thumbnails. Put the header, and the lines that you really made, in a file, in any order.
    That file is DONE. If you made them all:
@@ -146,6 +147,22 @@ thumbnail. No number may be above 2,147,483,647.
 A row with a record is listed whenever its crop, flip, turn or size differs from today's, as when
 its mark has moved. Its old crop is the recorded one, and the loss is of today's mark. If that crop
 isn't inside the picture, the picture was replaced, so `old_crop` is empty and the loss is 100.00.
+
+### Replaced pictures
+
+A record doesn't say which picture it was cut from, so the catalog can't always tell that one was
+replaced. If the old crop doesn't fit inside the new picture, or has a different width or height from
+today's crop, the thumbnail is listed and `--gains-only` keeps it. In the second case, its loss is
+measured as if the picture were the same, so it may be far down the list.
+
+These replacements are still missed, so make their thumbnails again yourself:
+
+- **One that leaves the crop's width and height as they were,** with the old crop still inside it
+  and the same flip, turn and size. That includes a picture of the same dimensions, and one that's
+  longer only along the side that's cut, as when 800x300 replaces 400x300 for a square thumbnail. If
+  today's crop is in the same place, it isn't listed at all. If it has moved, it's listed, but
+  `--gains-only` leaves it out unless the new crop keeps more of the mark.
+- **Any on a row that had no record** when its picture was replaced. [Pin](#pin-before-you-edit) first.
 
 ## What's proved
 
@@ -219,7 +236,8 @@ The proofs are about what the catalog says, so the list can miss or misjudge a s
 
 - With no record, the old crop and size are worked out from the row as it is today. If its mark, box
   or picture has changed since the thumbnail was made, its loss may be wrong, or it may not be listed.
-- A picture is treated as replaced only if its recorded crop no longer fits inside it.
+- A loss counts a picture as replaced only if its recorded crop no longer fits inside it, and
+  [some replacements](#replaced-pictures) are missed altogether.
 
 ## What's only tested
 

@@ -64,13 +64,15 @@ pub fn rank(comparisons: [Comparison]) -> List<Comparison> {
   changed
 }
 
-// Whether making it again would mend its flip, turn or size, or keep more of its marked area.
+// Whether making it again would mend its flip, turn or size, or keep more of its marked area. An
+// old crop of another width or height counts too, since it may be of a picture that was replaced.
 fn Comparison.is_gain(self) -> Bool {
   claim result != gains_nothing(self)
 
   today = @thumbnail.recipe()
   @made.transform != today.transform
     or @made.size != today.size
+    or @made.crop.dimensions() != today.crop.dimensions()
     or @old_loss.is_worse_than(loss.of(@thumbnail.picture, today.crop))
 }
 
