@@ -381,6 +381,29 @@ test "a mistake in DONE prints nothing, and says where it is" with scenarios {
   })
 }
 
+test "a stray quote is blamed on the line where its row starts" with scenarios {
+  cells = "400,300,3,0,100,100,100,100,100"
+  made = "300x300+100+0,no,180,100x100"
+  good = catalog_of(["a,{cells}", "b,{cells}", "\"c, d\",{cells}"])
+  bad_done = done_of(["1,\"a,{made}", "2,b,{made}", "3,\"c, d\",{made}"])
+  bad_catalog =
+    catalog_of(["\"two\nlines\",{cells}", "", "\"a,{cells}", "b,{cells}", "\"c, d\",{cells}"])
+  reason = "isn't valid CSV: there's text after a cell's closing quote"
+  hint = "(a quote inside a quoted cell has to be doubled)"
+  with_tool(() => {
+    write_file("c.csv", good)
+    expect run_command("record c.csv -", input: bad_done) == CommandResult {
+      exit_code: 1,
+      stderr: "thumbcrop: DONE: the row that starts on line 2 {reason}, on line 4 {hint}\n",
+    }
+
+    expect run_command("pin -", input: bad_catalog) == CommandResult {
+      exit_code: 1,
+      stderr: "thumbcrop: the row that starts on line 5 {reason}, on line 7 {hint}\n",
+    }
+  })
+}
+
 test "record needs two files that it can read, and only one can be standard input" with scenarios {
   with_tool(() => {
     for files in ["- -", "photos.csv", "photos.csv x", "x none.csv"] {
