@@ -1,0 +1,87 @@
+// Both files are read by these rules, so these tests try each one's own `parse`.
+import ./catalog
+import ./done
+import ./helpers { catalog_of, done_of }
+
+type File = catalog | done
+
+fn File.header(self) -> Text {
+  match self {
+    :catalog => catalog_of([]).trim_end()
+    :done => done_of([]).trim_end()
+  }
+}
+
+fn File.good_row(self, row: Int) -> Text {
+  match self {
+    :catalog => "a,1,1,1,0,0,1,1,1,1"
+    :done => "{row},a,1x1+0+0,no,0,1x1"
+  }
+}
+
+// DONE is read against a catalog with a row for each of its lines.
+fn File.refusal(self, bytes: [u8]) -> Text {
+  rows = List.filled(bytes.count(byte => byte == '\n'), File.catalog.good_row(1))
+  {
+    match self {
+      :catalog => _ = catalog.parse(bytes)
+      :done => _ = done.parse(bytes, catalog.parse(catalog_of(rows)))
+    }
+  } catch e {
+    return e.message
+  }
+
+  "accepted"
+}
+
+table GoodCell | text: Str {
+  plain        | "x"
+  accented     | "café"
+  with_comma   | `"c, d"`
+  with_quotes  | `"say ""hi"""`
+  two_lines    | "\"two\nlines\""
+  three_lines  | "\"a\r\n\r\nb\""
+}
+
+table BadCell      | text: Str {
+  open_quote       | `"a`
+  bare_quote       | `a"b`
+  text_after_quote | `"a"b`
+  text_after_lines | "\"a\nb\"c"
+  lone_cr          | "a\rb"
+}
+
+// How a row is laid out. `note` is its first cell, in a column that's ignored.
+data Layout { follows_blank_line: Bool, note: GoodCell, ending: csv.LineEnding }
+
+// Returns the text before a row's last cell, the text after it, and the line that the row starts
+// on. The row is laid out as `own`, and is the header if there's nothing `above`.
+fn File.around_cell(self, above: [Layout], own: Layout, below: [Layout]) -> (Text, Text, Int) {
+  var text = "", before = "", line = 0
+  for row, layout in above + [own] + below {
+    if layout.follows_blank_line { text.add(layout.ending.text()) }
+    if row == above.size { line = 1 + text.count("\n") }
+    text.add("{layout.note.text},{if row == 0 { @header() } else { @good_row(row) }},")
+    if row == above.size { before = replace(edit text, "") }
+    text.add(layout.ending.text())
+  }
+
+  (before, text, line)
+}
+
+fn first_line_named(message: Str) -> Int? {
+  rest = try message.cut_text("line ").1
+  rest[..rest.bytes.skip(0, ascii_set("0123456789"))].to_int()
+}
+
+test "bad CSV is blamed on the line where its row starts, whatever is around it" (
+  file: File,
+  above: List<Layout>,
+  own: Layout,
+  below: List<Layout>,
+  bad: BadCell,
+) {
+  (before, after, line) = file.around_cell(above, own, below)
+  expect file.refusal("{before}x{after}") == "accepted"
+  expect first_line_named(file.refusal("{before}{bad.text}{after}")) == line
+}
