@@ -56,6 +56,8 @@
 - A number may have spaces around it, a sign, and a fraction of zeros, as in `400.0`. But `400.000`
   is refused, since it may mean 400 thousand.
 - The first bad row stops the run, and nothing is printed, so no row is quietly left out.
+- A message about a bad row, or a header that isn't valid CSV, gives the line on which it starts. If
+  bad CSV only shows on a later line, that line is given second.
 - Thumbnails that lost equal shares are listed in the catalog's order.
 - `record` finds a line's row by its number. The name only checks that, so it can't notice that two
   rows of the same name have changed places.

@@ -15,7 +15,11 @@ pub fn BadRow.on_line(self, line: Int) -> Invalid {
 pub const padding = ascii_set(" \t")
 
 pub fn next_row(edit reader: csv.Reader) -> Bool {
-  reader.next() catch e { fail Invalid { message: "{e}" } }
+  reader.next() catch e {
+    // A stray quote may only show many lines further on, at the next quote.
+    if e.line == reader.line { fail Invalid { message: "{e}" } }
+    fail Invalid { message: "the row that starts on line {reader.line} isn't valid CSV: {e}" }
+  }
 }
 
 pub fn check_header(header: [Text], columns: [Text], line: Int) {
