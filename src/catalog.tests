@@ -50,6 +50,11 @@ test "a file that isn't a catalog is refused" {
   expect refusal([0xff]) == "the catalog isn't UTF-8"
 }
 
+test "a name in Latin-1 is refused, with its line" {
+  text = concat([catalog_of(["a,1,1,1,0,0,1,1,1,1"]), "caf", [0xe9], ",1,1,1,0,0,1,1,1,1\n"])
+  expect refusal(text) == "the catalog isn't UTF-8, on line 3"
+}
+
 test "a bad row is refused, with its line" {
   expect row_refusal("a,400,300,6,0,0,400,300,1,1")
     == "the marked area reaches outside the upright picture, on line 3"
