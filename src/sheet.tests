@@ -85,3 +85,15 @@ test "bad CSV is blamed on the line where its row starts, whatever is around it"
   expect file.refusal("{before}x{after}") == "accepted"
   expect first_line_named(file.refusal("{before}{bad.text}{after}")) == line
 }
+
+test "text that isn't UTF-8 is blamed on the line of its first bad byte" (
+  file: File,
+  above: List<Layout>,
+  own: Layout,
+  below: List<Layout>,
+) {
+  bad: List<u8> = each([0xe9], [0xff], [0x80], [0xe2, 0x82], [0xc0, 0xaf], [0xed, 0xa0, 0x80])
+  (before, after, _) = file.around_cell(above, own, below)
+  message = file.refusal(concat([before, bad, after, each("", "\n"), bad]))
+  expect message.contains("isn't UTF-8") and first_line_named(message) == 1 + before.count("\n")
+}
