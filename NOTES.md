@@ -66,7 +66,8 @@
 - `--limit` takes any number of digits, with or without a `+`. So `2.0` is a wrong command.
 - DONE needs its header even if it has no lines. Its `row` is spelled like any other number.
 - Of two lines in DONE for the same row, the second is the bad one.
-- A file that isn't UTF-8 is refused for that, before any of its rows is looked at.
+- A file that isn't UTF-8 is refused for that, before any of its rows is looked at. The message
+  gives the line of the first bad byte.
 - `record` reports a file that can't be read first, then a mistake in the catalog, and then one in
   DONE. A bad record in the catalog is a mistake even if DONE would replace it.
 - `record` doesn't compare a line with today's crop, or with the picture. `stale` does that later.

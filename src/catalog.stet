@@ -45,7 +45,7 @@ pub fn parse(bytes: [u8]) -> List<Entry> {
   // It's refused if there's any doubt about which cell a column means.
   claim if succeeds { has_good_shape(rows) }
 
-  text = bytes.utf8() else fail Invalid { message: "the catalog isn't UTF-8" }
+  text = bytes.utf8() else fail sheet.not_utf8("the catalog", bytes)
 
   // A `named_reader` would refuse any name that's repeated, even of a column that's ignored.
   var reader = csv.reader(text, ',')

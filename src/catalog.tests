@@ -47,7 +47,7 @@ test "no row is lost to a byte-order mark, a line ending or a blank line" {
 test "a file that isn't a catalog is refused" {
   expect refusal("") == "there's no column name"
   expect refusal("name,width\n") == "there's no column height"
-  expect refusal([0xff]) == "the catalog isn't UTF-8"
+  expect refusal([0xff]) == "the catalog isn't UTF-8, on line 1"
 }
 
 test "a name in Latin-1 is refused, with its line" {

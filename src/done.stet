@@ -32,8 +32,7 @@ pub fn parse(bytes: [u8], entries: [Entry]) -> Map<Int, Recipe> {
 
   claim if is_good { succeeds }
 
-  text = bytes.utf8()
-    else fail Invalid { message: "it isn't UTF-8, on line {first_line_not_utf8(bytes)}" }
+  text = bytes.utf8() else fail sheet.not_utf8("it", bytes)
   var reader = csv.reader(text, ',')
   _ = sheet.next_row(edit reader)
   header = copy reader.row
@@ -59,12 +58,6 @@ pub fn parse(bytes: [u8], entries: [Entry]) -> Map<Int, Recipe> {
   }
 
   records
-}
-
-fn first_line_not_utf8(bytes: [u8]) -> Int {
-  1
-    + (bytes.split('\n').list().find_where(line => line.utf8() is none)
-      else panic("a line break is never part of a longer character"))
 }
 
 fn read_line(header: [Text], line: [Text], entries: [Entry]) -> (Int, Recipe) {

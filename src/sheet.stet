@@ -12,6 +12,13 @@ pub fn BadRow.on_line(self, line: Int) -> Invalid {
   Invalid { message: "{@reason}, on line {line}" }
 }
 
+// The refusal for bytes that aren't UTF-8. `file` is what the message calls them.
+pub fn not_utf8(file: Str, bytes: [u8]) -> Invalid {
+  index = bytes.split('\n').list().find_where(line => line.utf8() is none)
+    else panic("a line break is never part of a longer character")
+  Invalid { message: "{file} isn't UTF-8, on line {index + 1}" }
+}
+
 pub const padding = ascii_set(" \t")
 
 pub fn next_row(edit reader: csv.Reader) -> Bool {
