@@ -451,6 +451,16 @@ test "a bad block, or a second column of them, is a mistake for every command" w
   })
 }
 
+test "a column that's repeated is named" with scenarios {
+  input = "{catalog_of([]).trim_end()},mark_x\na,400,300,3,0,100,100,100,100,100,0\n"
+  with_tool(() => {
+    expect run_command("stale -", input: input) == CommandResult {
+      exit_code: 1,
+      stderr: "thumbcrop: two columns are named mark_x, on line 1\n",
+    }
+  })
+}
+
 test "an optional column that's nearly named right is a mistake for every command" with scenarios {
   (names, row, message) = each(
     (
