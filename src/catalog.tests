@@ -168,7 +168,7 @@ test "a column that's read has to be there just once" {
   header = catalog_of([]).trim_end().split(',').map(name => "{name}")
   expect refusal(header.filter(name => name != column).join(",")) == "there's no column {column}"
   expect refusal("{header.join(",")},{column}\na,1,1,1,0,0,1,1,1,1,{cell}")
-    == "two columns have the same name, on line 1"
+    == "two columns are named {column}, on line 1"
 }
 
 fn with_record(cells: Str) -> Text { recorded_catalog_of(["a,400,300,1,0,0,1,1,1,1,{cells}"]) }

@@ -32,7 +32,7 @@ test "each of the six columns has to be there just once" {
   column = each("row", "name", "crop", "flip", "turn", "size")
   header = done_of([]).trim_end()
   expect refusal(header.replace(column, "other")) == "there's no column {column}"
-  expect refusal("{header},{column}") == "two columns have the same name, on line 1"
+  expect refusal("{header},{column}") == "two columns are named {column}, on line 1"
   expect refusal("") == "there's no column row"
 }
 
