@@ -51,7 +51,8 @@
 - A name is only a label. Each row is a thumbnail of its own, even if its name is repeated.
 - Names are printed exactly, even one that a spreadsheet would run, such as `=1+1`.
 - Blank lines are skipped, and aren't counted in `row`. The last line needs no line break.
-- Columns that are ignored may share a name. A catalog that repeats one that's read is refused.
+- Columns that are ignored may share a name. A file that repeats one that's read is refused, and
+  the message names it.
 - If several optional columns are misspelled, the message names the first.
 - A number may have spaces around it, a sign, and a fraction of zeros, as in `400.0`. But `400.000`
   is refused, since it may mean 400 thousand.

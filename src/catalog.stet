@@ -105,13 +105,7 @@ fn check_record_columns(header: [Text], line: Int) -> Bool {
   claim if succeeds { result != has_no_record_column(bytes_of(header)) }
 
   if not record_columns.any(column => header.has(column)) { return false }
-  for column in record_columns {
-    if not header.has(column) { fail Invalid { message: "there's no column {column}" } }
-    if header.count(name => name == column) > 1 {
-      fail Invalid { message: "two columns are named {column}, on line {line}" }
-    }
-  }
-
+  sheet.check_header(header, record_columns, line)
   true
 }
 

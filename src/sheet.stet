@@ -35,7 +35,7 @@ pub fn check_header(header: [Text], columns: [Text], line: Int) {
   for column in columns {
     if not header.has(column) { fail Invalid { message: "there's no column {column}" } }
     if header.count(name => name == column) > 1 {
-      fail Invalid { message: "two columns have the same name, on line {line}" }
+      fail Invalid { message: "two columns are named {column}, on line {line}" }
     }
   }
 }
