@@ -67,6 +67,9 @@ pub fn missing_records(thumbnails: [Thumbnail]) -> Map<Int, Recipe> {
 
   var records = Map<Int, Recipe>()
   for index, planned in thumbnails {
+    invariant are_missing_records(records, thumbnails[..index])
+    invariant every row, _ in records { row <= index }
+
     if planned.record is none { records[index + 1] = planned.stored_recipe() }
   }
 
