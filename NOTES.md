@@ -1,13 +1,7 @@
 # Notes
 
 ## Open questions
-- **May a JPEG block cost part of the marked area?** The ticket moves every crop left and up to a
-  block, but that can cut off the mark's far edge, which SPEC.md and rule 2 forbid. The ticket doesn't
-  name that rule, so the rule wins: such a crop stays where it was, off the block. In a 400x300
-  picture marked from x = 300 to 400, a block of 16 leaves `300x300+100+0`, since `300x300+96+0`
-  would lose 4% of the mark.
-- **Should such a crop move right or down instead,** when a block there keeps as much of the mark?
-  For now it doesn't, since the ticket only says left and up.
+None.
 
 ## Rules that must always hold
 1. A crop lies inside the picture, and is at least one pixel in each direction.
@@ -41,6 +35,7 @@
   inside the picture. If it's half a pixel off center, that's toward the upright picture's top left.
 - A block then moves the crop left and up, in stored pixels, until its X and Y are multiples of the
   block, unless that would lose more marked pixels. That goes for a mark that's too large, too.
+  Such a crop stays where it is, even if a block to its right or below it would keep the mark.
 - A `jpeg_block` cell of spaces isn't empty, so it's refused.
 - A crop's side that falls exactly between two whole pixels is rounded up. It never grows by a
   rounding to hold the mark, so a 160x90 thumbnail of a 1366x768 picture is cut to 1365x768.
