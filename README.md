@@ -59,7 +59,7 @@ so, turn it clockwise by `turn` degrees, and scale it to `size`.
 It exits with 1 for a mistake in a file, 2 for a wrong command or a file that can't be read, and 3
 if the output couldn't be written. A closed pipe, as with `| head`, ends it quietly with 141, and a
 panic with 101. A report on a million rows with short names takes 5 to 10 seconds and up to 600 MB,
-and recording a million lines takes about 2 seconds.
+and so does pinning them. Recording a million lines takes about 2 seconds.
 
 ## JPEG blocks
 
@@ -185,11 +185,12 @@ For every picture, orientation, marked area, size and block:
 For every catalog, if the command exits with 0 (other than for `--help`):
 
 - The header has each of the ten columns once, `jpeg_block` once at most, and the four of a record
-  once each or not at all. Every row is as long as the header.
-- For a report, each row below the header became one thumbnail, with exactly that row's name. Each
-  number in plain digits is the one under its column's name, and the size is the one that the Go
-  module gave. Its record is the one in its four cells, and it has none only if they're all empty.
-  It has a block exactly when it has a `jpeg_block` cell that isn't empty.
+  once each or not at all. No name differs from one of those five only in its ASCII case or the
+  spaces and tabs around it. Every row is as long as the header.
+- For a report or `pin`, each row below the header became one thumbnail, with exactly that row's
+  name. Each number in plain digits is the one under its column's name, and the size is the one that
+  the Go module gave. Its record is the one in its four cells, and it has none only if they're all
+  empty. It has a block exactly when it has a `jpeg_block` cell that isn't empty.
 - `crops` printed a header and a line for each thumbnail, in the catalog's order, and nothing else.
 - `stale` compared each thumbnail with its record, or else with the crop that the Go module gave for
   it. It left out those whose crop, flip, turn and size are all today's, and printed a header and
@@ -197,12 +198,15 @@ For every catalog, if the command exits with 0 (other than for `--help`):
 - None of those lost a greater share of its marked area than one above it, compared exactly, and
   equal losses are in the catalog's order.
 - `batch` printed a header and that same list, less just what `--gains-only` and the limit leave out.
+  `--gains-only` left out none whose old crop has a different width or height from today's.
 - Each line has its own thumbnail's values, in the order of the columns above.
 - `record` took a record from every line of DONE. Each was for a different row, which exists and has
   that line's name. If `row` is in plain digits, it's that row.
 - Read back as CSV, what `record` printed has the catalog's rows in order, and its columns, with the
   four added at the end if they were missing. The rows in DONE have their new records, spelled as in
   `crops`. Every other cell has its exact text, or is empty if it was added.
+- What `pin` printed reads back in the same way, with new records in just the rows that had none.
+  Each has the crop that the Go module gave for its row, and today's flip, turn and size.
 
 A line from `batch` has today's crop, flip, turn and size, and as a record it reads back as exactly
 those. A record doesn't change today's values, as long as the Go module gives the same size again.
@@ -236,6 +240,7 @@ The proofs are about what the catalog says, so the list can miss or misjudge a s
 
 - With no record, the old crop and size are worked out from the row as it is today. If its mark, box
   or picture has changed since the thumbnail was made, its loss may be wrong, or it may not be listed.
+  `pin` records those same values, so it only helps with later edits.
 - A loss counts a picture as replaced only if its recorded crop no longer fits inside it, and
   [some replacements](#replaced-pictures) are missed altogether.
 
@@ -247,11 +252,13 @@ The proofs are about what the catalog says, so the list can miss or misjudge a s
 - That an empty name, a turn that's empty or isn't a number, a block that's above 64 or isn't a
   number, or text that isn't UTF-8 or valid CSV, is refused.
 - That after a whole round, what was recorded is no longer listed and the rest is listed as before.
-- How `--limit` is read, and the quoting and line ends of what `record` prints.
+- That pinning changes no report, and that a row that's pinned and then edited is compared with how
+  it was made before the edit.
+- How `--limit` is read, and the quoting and line ends of what `record` and `pin` print.
 - The names in a report's header, the error messages and their lines, and exit codes 2 and 141.
 
-The three reports and the whole round are compared with a model that moves real pixels, on pictures
-with sides up to 16, with and without records and blocks. The built program's reports are compared
-with a reference in Python, which works out the sizes and old crops for itself, on 215,000 rows with
-sides up to the limit. Half of that batch is then recorded, and a seventh of the rows are tried again
-with blocks. Another script records a million lines.
+The three reports, `pin` and the whole round are compared with a model that moves real pixels, on
+pictures with sides up to 16, with and without records and blocks. The built program's reports are
+compared with a reference in Python, which works out the sizes and old crops for itself, on 215,000
+rows with sides up to the limit. Half of that batch is then recorded, the other rows are pinned, and
+a seventh of the rows are tried again with blocks. Another script records a million lines.
