@@ -90,7 +90,7 @@ adding rows whose thumbnails the old module made.
     ann.jpg,4000,3000,8,1000,200,800,900,600,200,1000x3000+150+0,no,270,600x200
 
 Use that file as the catalog from then on. Don't send the output straight to photos.csv, which the
-shell would empty before it's read.
+shell would empty before it's read. The examples below edit no row, so they go on with photos.csv.
 
 `pin` gives each row with no record one for how the old module made it: its old crop, which no block
 moves, with today's flip, turn and size. Every other cell keeps its exact text, existing records
