@@ -1,6 +1,7 @@
 import random
 import ./helpers {
-  catalog_of, generated_picture, picture, recorded_catalog_of, rect, size, with_block_column,
+  catalog_of, file_of, full_header, generated_picture, header_with_blocks, header_with_records,
+  picture, plain_header, rect, size,
 }
 import ./picture as pictures { Orientation }
 import ./transform
@@ -165,13 +166,16 @@ test "any entries read back exactly, whatever the columns' order and the other c
 
 test "a column that's read has to be there just once" {
   (column, cell) = each(parse(catalog_of(["a,1,1,1,0,0,1,1,1,1"]))[0].named_cells())
-  header = catalog_of([]).trim_end().split(',').map(name => "{name}")
-  expect refusal(header.filter(name => name != column).join(",")) == "there's no column {column}"
-  expect refusal("{header.join(",")},{column}\na,1,1,1,0,0,1,1,1,1,{cell}")
+  others = plain_header.split(',').filter(name => name != column)
+  expect refusal(others.join(",")) == "there's no column {column}"
+  expect refusal("{plain_header},{column}\na,1,1,1,0,0,1,1,1,1,{cell}")
     == "two columns are named {column}, on line 1"
 }
 
-fn with_record(cells: Str) -> Text { recorded_catalog_of(["a,400,300,1,0,0,1,1,1,1,{cells}"]) }
+fn with_record(cells: Str) -> Text {
+  file_of(header_with_records, ["a,400,300,1,0,0,1,1,1,1,{cells}"])
+}
+
 fn record_in(cells: Str) -> Recipe? { parse(with_record(cells))[0].record?.value }
 
 test "a row has a record only if its four cells are filled" {
@@ -252,15 +256,12 @@ test "a recorded flip, turn or size in any other form is refused" {
 
 test "a header with any column of a record needs all four, once each" {
   column = each("made_crop", "made_flip", "made_turn", "made_size")
-  header = recorded_catalog_of([]).trim_end()
-  expect refusal(header.replace(",{column}", "")) == "there's no column {column}"
-  expect refusal("{header},{column}") == "two columns are named {column}, on line 1"
-  expect refusal("{catalog_of([]).trim_end()},{column}").starts_with("there's no column made_")
+  expect refusal(header_with_records.replace(",{column}", "")) == "there's no column {column}"
+  expect refusal("{header_with_records},{column}") == "two columns are named {column}, on line 1"
+  expect refusal("{plain_header},{column}").starts_with("there's no column made_")
 }
 
-fn with_block(text: Str) -> Text {
-  with_block_column(catalog_of(["a,1,1,1,0,0,1,1,1,1,{text}"]))
-}
+fn with_block(text: Str) -> Text { file_of(header_with_blocks, ["a,1,1,1,0,0,1,1,1,1,{text}"]) }
 
 test "a row has a block only if its cell is filled, and that's spelled like any other number" {
   expect parse(with_block(each("16", " 16\t", "+16", "016", "16.0")))[0].block == 16
@@ -300,7 +301,7 @@ test "any other case or padding of an optional column is refused, even beside th
   name.add(after.text)
   if name == column { return }
 
-  full = with_block_column(recorded_catalog_of([])).trim_end().split(',').map(each => "{each}")
+  full = full_header.split(',').map(each => "{each}")
   others = each(full[..10], full.filter(other => other != column), full).join(",")
   expect refusal(if is_first { "{name},{others}" } else { "{others},{name}" })
     == "the column \"{name}\" has to be spelled {column}, on line 1"
@@ -320,5 +321,5 @@ test "a name that differs in any other way is still ignored" {
     "jpeg_bloc\u{212a}",  // This is the kelvin sign, whose lower case in Unicode is k.
   )
   row = "a,1,1,1,0,0,1,1,1,1"
-  expect parse("{catalog_of([]).trim_end()},{name}\n{row},x") == parse(catalog_of([row]))
+  expect parse("{plain_header},{name}\n{row},x") == parse(catalog_of([row]))
 }

@@ -1,4 +1,4 @@
-import ./helpers { catalog_of, done_of, rect, size }
+import ./helpers { batch_header, catalog_of, done_of, rect, size }
 import ./transform
 
 fn three_entries() -> List<Entry> {
@@ -30,9 +30,8 @@ test "it's read by the catalog's rules" {
 
 test "each of the six columns has to be there just once" {
   column = each("row", "name", "crop", "flip", "turn", "size")
-  header = done_of([]).trim_end()
-  expect refusal(header.replace(column, "other")) == "there's no column {column}"
-  expect refusal("{header},{column}") == "two columns are named {column}, on line 1"
+  expect refusal(batch_header.replace(column, "other")) == "there's no column {column}"
+  expect refusal("{batch_header},{column}") == "two columns are named {column}, on line 1"
   expect refusal("") == "there's no column row"
 }
 

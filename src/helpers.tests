@@ -12,33 +12,25 @@ pub fn picture(stored: Dimensions, orientation: Orientation, mark: Rect) -> Pict
   Picture { stored, orientation, mark }
 }
 
-// A catalog with these rows.
-pub fn catalog_of(rows: [Text]) -> Text {
-  var text =
-    "name,width,height,orientation,mark_x,mark_y,mark_width,mark_height,box_width,box_height\n"
+// These spell the names out, so that a slip in the program's own lists is noticed.
+pub const plain_header =
+  "name,width,height,orientation,mark_x,mark_y,mark_width,mark_height,box_width,box_height"
+
+pub const record_names = "made_crop,made_flip,made_turn,made_size"
+pub const header_with_records = "{plain_header},{record_names}"
+pub const header_with_blocks = "{plain_header},jpeg_block"
+pub const full_header = "{header_with_records},jpeg_block"
+pub const batch_header = "row,name,crop,flip,turn,size"
+
+// A CSV file with this header and these rows.
+pub fn file_of(header: Str, rows: [Text]) -> Text {
+  var text = "{header}\n"
   for row in rows { text.add("{row}\n") }
   text
 }
 
-// A catalog with these rows, which end with the four cells of a record.
-pub fn recorded_catalog_of(rows: [Text]) -> Text {
-  var text = "{catalog_of([]).trim_end()},made_crop,made_flip,made_turn,made_size\n"
-  for row in rows { text.add("{row}\n") }
-  text
-}
-
-// Adds the column `jpeg_block` to a catalog whose rows already end with its cell.
-pub fn with_block_column(catalog: Str) -> Text {
-  (header, rows) = catalog.cut('\n')
-  "{header},jpeg_block\n{rows else ""}"
-}
-
-// A DONE file with these lines.
-pub fn done_of(lines: [Text]) -> Text {
-  var text = "row,name,crop,flip,turn,size\n"
-  for line in lines { text.add("{line}\n") }
-  text
-}
+pub fn catalog_of(rows: [Text]) -> Text { file_of(plain_header, rows) }
+pub fn done_of(lines: [Text]) -> Text { file_of(batch_header, lines) }
 
 // Makes a valid picture from any generated values, by folding `seed` into the upright picture.
 pub fn generated_picture(upright: Dimensions, orientation: Orientation, seed: Rect) -> Picture {

@@ -2,7 +2,8 @@
 import server/scenarios { CommandResult, run_command, start_command, write_file }
 import ./geometry { Rect }
 import ./helpers {
-  catalog_of, done_of, generated_picture, recorded_catalog_of, rect, size, with_block_column,
+  catalog_of, done_of, file_of, full_header, generated_picture, header_with_blocks,
+  header_with_records, plain_header, record_names, rect, size,
 }
 import ./model
 import ./picture { Orientation }
@@ -57,7 +58,7 @@ test "stale lists the changed thumbnails, worst first" with scenarios {
 }
 
 test "stale compares a row's record with how it would be made today" with scenarios {
-  input = recorded_catalog_of([
+  input = file_of(header_with_records, [
     "done.jpg,400,300,3,0,100,100,100,100,100,300x300+100+0,no,180.0,100x100",
     "resized.jpg,400,300,1,150,100,100,100,200,200,300x300+50+0,no,0,100x100",
     "moved.jpg,400,300,1,250,100,100,100,100,100,300x300+0+0,no,0,100x100",
@@ -112,7 +113,7 @@ test "batch numbers the thumbnails and not the lines, and stops at its limit" wi
 }
 
 test "batch leaves out what gains nothing before it counts to its limit" with scenarios {
-  input = recorded_catalog_of([
+  input = file_of(header_with_records, [
     "wide.jpg,400,300,3,0,100,380,100,100,100,,,,",
     "shifted.jpg,400,300,3,120,100,100,100,100,100,,,,",
     "resized.jpg,400,300,1,150,100,100,100,200,200,300x300+50+0,no,0,100x100",
@@ -135,7 +136,7 @@ test "batch leaves out what gains nothing before it counts to its limit" with sc
 
 test "gains-only keeps a thumbnail whose old crop has another width or height" with scenarios {
   input = """
-    {recorded_catalog_of([]).trim_end()},Width
+    {header_with_records},Width
     a,800,600,1,0,0,100,100,100,100,300x300+0+0,no,0,100x100,x
     shifted,400,300,1,150,100,100,100,100,100,300x300+40+0,no,0,100x100,x
     cut,400,300,3,50,100,100,100,100,100,,,,,x
@@ -154,7 +155,7 @@ test "gains-only keeps a thumbnail whose old crop has another width or height" w
 }
 
 test "crops starts each crop on its row's block" with scenarios {
-  input = with_block_column(catalog_of([
+  input = file_of(header_with_blocks, [
     "a.jpg,400,300,1,163,100,100,100,100,100,16",
     "b.jpg,400,300,1,163,100,100,100,100,100,8.0",
     "c.jpg,400,300,1,164,100,100,100,100,100,16",
@@ -162,7 +163,7 @@ test "crops starts each crop on its row's block" with scenarios {
     "e.jpg,400,300,1,163,100,100,100,100,100,1",
     "f.jpg,400,300,1,163,100,100,100,100,100,64",
     "harbor.jpg,4000,3000,1,2900,1200,600,500,200,200,16",
-  ]))
+  ])
   expected = """
     name,crop,flip,turn,size,lost_percent
     a.jpg,300x300+48+0,no,0,100x100,0.00
@@ -181,7 +182,7 @@ test "crops starts each crop on its row's block" with scenarios {
 
 test "a block counts stored pixels, whatever the orientation" with scenarios {
   input = """
-    jpeg_block,{catalog_of([]).trim_end()}
+    jpeg_block,{plain_header}
     16,three.jpg,400,300,3,130,100,100,100,100,100
     16,six.jpg,400,300,6,100,130,100,100,100,100
     16,eight.jpg,400,300,8,100,130,100,100,100,100
@@ -205,7 +206,7 @@ test "a block counts stored pixels, whatever the orientation" with scenarios {
 
 test "a block moves today's crop and not the old one, so it can list a row" with scenarios {
   input = """
-    {catalog_of([]).trim_end()},jpeg_block,made_crop,made_flip,made_turn,made_size
+    {header_with_blocks},{record_names}
     old.jpg,400,300,1,150,100,100,100,100,100,16,,,,
     even.jpg,400,300,1,164,100,100,100,100,100,16,,,,
     done.jpg,400,300,1,150,100,100,100,100,100,16,300x300+48+0,no,0,100x100
@@ -229,7 +230,7 @@ test "a block moves today's crop and not the old one, so it can list a row" with
 }
 
 test "a block that would cut the mark neither moves the crop nor lists the row" with scenarios {
-  input = with_block_column(catalog_of(["edge.jpg,400,300,1,300,100,100,100,100,100,16"]))
+  input = file_of(header_with_blocks, ["edge.jpg,400,300,1,300,100,100,100,100,100,16"])
   crops = "name,crop,flip,turn,size,lost_percent\nedge.jpg,300x300+100+0,no,0,100x100,0.00\n"
   with_tool(() => {
     expect run_command("crops -", input: input) == CommandResult { stdout: crops }
@@ -278,7 +279,7 @@ test "record adds the four columns, and keeps every other cell's text" with scen
 
 test "record replaces a record where it is, and leaves the others as they're spelled"
     with scenarios {
-  header = "made_size,made_turn,{catalog_of([]).trim_end()},made_flip,made_crop\n"
+  header = "made_size,made_turn,{plain_header},made_flip,made_crop\n"
   first = "100x100,180.0,a.jpg,400,300,3,0,100,100,100,100,100,no,300x300+100+0\n"
   before = "50x50,0,b.jpg,400,300,2,300,100,100,100,100,100,no,300x300+50+0\n"
   after = "100x100,0,b.jpg,400,300,2,300,100,100,100,100,100,yes,300x300+100+0\n"
@@ -294,7 +295,9 @@ test "record spells a line as crops would, even if it's no longer right" with sc
   with_tool(() => {
     write_file("c.csv", catalog_of(["a,9,9,1,0,0,1,1,1,1"]))
     expect run_command("record c.csv -", input: done_of(["01,a,020x30+00+04,yes, +90.0,05x6"]))
-      == CommandResult { stdout: recorded_catalog_of(["a,9,9,1,0,0,1,1,1,1,20x30+0+4,yes,90,5x6"]) }
+      == CommandResult {
+        stdout: file_of(header_with_records, ["a,9,9,1,0,0,1,1,1,1,20x30+0+4,yes,90,5x6"]),
+      }
   })
 }
 
@@ -302,13 +305,13 @@ test "record keeps a block's text, and doesn't move a crop from DONE to it" with
   a = "a.jpg,400,300,1,150,100,100,100,100,100,16.0"
   b = "b.png,400,300,1,150,100,100,100,100,100,"
   expected = """
-    {catalog_of([]).trim_end()},jpeg_block,made_crop,made_flip,made_turn,made_size
+    {header_with_blocks},{record_names}
     {a},300x300+50+0,no,0,100x100
     {b},,,,
 
     """
   with_tool(() => {
-    write_file("c.csv", with_block_column(catalog_of([a, b])))
+    write_file("c.csv", file_of(header_with_blocks, [a, b]))
     expect run_command("record c.csv -", input: done_of(["1,a.jpg,300x300+50+0,no,0,100x100"]))
       == CommandResult { stdout: expected }
   })
@@ -316,7 +319,7 @@ test "record keeps a block's text, and doesn't move a crop from DONE to it" with
 
 test "pin records the old module's crops, which no block moves" with scenarios {
   before = """
-    {catalog_of([]).trim_end()},jpeg_block,note
+    {header_with_blocks},note
     a.jpg,400,300,1,0,100,100,100,100,100,,"say ""hi"""
 
     three.jpg,400.0,300,3,0,100,100,100,100,100,,
@@ -326,7 +329,7 @@ test "pin records the old module's crops, which no block moves" with scenarios {
 
     """
   after = """
-    {catalog_of([]).trim_end()},jpeg_block,note,made_crop,made_flip,made_turn,made_size
+    {header_with_blocks},note,{record_names}
     a.jpg,400,300,1,0,100,100,100,100,100,,"say ""hi""",300x300+0+0,no,0,100x100
     three.jpg,400.0,300,3,0,100,100,100,100,100,,,300x300+0+0,no,180,100x100
     six.jpg,400,300,6,100,130,100,100,100,100,,x,300x300+30+0,no,90,100x100
@@ -342,7 +345,7 @@ test "pin records the old module's crops, which no block moves" with scenarios {
 
 test "pin leaves a record as it's spelled, even if it's no longer right" with scenarios {
   before = """
-    made_size,made_turn,{catalog_of([]).trim_end()},made_flip,made_crop
+    made_size,made_turn,{plain_header},made_flip,made_crop
     0100x100,180.0,kept.jpg,400,300,3,0,100,100,100,100,100,no,300x300+100+0
     ,,eight.jpg,400,300,8,100,0,100,100,100,100,,
     50x50,0,replaced.jpg,400,300,1,0,0,100,100,100,100,no,600x600+0+0
@@ -427,7 +430,7 @@ test "nothing is printed if any row is bad" with scenarios {
 }
 
 test "a bad record is a mistake for every command" with scenarios {
-  input = recorded_catalog_of(["a.jpg,400,300,1,0,0,100,100,100,100,300x300+0+0,no,0,"])
+  input = file_of(header_with_records, ["a.jpg,400,300,1,0,0,100,100,100,100,300x300+0+0,no,0,"])
   with_tool(() => {
     expect run_command(each(every_command), input: input) == CommandResult {
       exit_code: 1,
@@ -438,21 +441,22 @@ test "a bad record is a mistake for every command" with scenarios {
 
 test "a bad block, or a second column of them, is a mistake for every command" with scenarios {
   row = "a.jpg,400,300,1,150,100,100,100,100,100"
-  (input, message) = each(
-    (catalog_of(["{row},0"]), "jpeg_block: must be 1 to 64, on line 2"),
-    (catalog_of(["{row},65"]), "jpeg_block: must be 1 to 64, on line 2"),
-    (with_block_column(catalog_of(["{row},16,16"])), "two columns are named jpeg_block, on line 1"),
+  (names, cells, message) = each(
+    ("jpeg_block", "0", "jpeg_block: must be 1 to 64, on line 2"),
+    ("jpeg_block", "65", "jpeg_block: must be 1 to 64, on line 2"),
+    ("jpeg_block,jpeg_block", "16,16", "two columns are named jpeg_block, on line 1"),
   )
+  input = file_of("{plain_header},{names}", ["{row},{cells}"])
   with_tool(() => {
     for command in every_command {
-      expect run_command(command, input: with_block_column(input))
+      expect run_command(command, input: input)
         == CommandResult { exit_code: 1, stderr: "thumbcrop: {message}\n" }
     }
   })
 }
 
 test "a column that's repeated is named" with scenarios {
-  input = "{catalog_of([]).trim_end()},mark_x\na,400,300,3,0,100,100,100,100,100,0\n"
+  input = file_of("{plain_header},mark_x", ["a,400,300,3,0,100,100,100,100,100,0"])
   with_tool(() => {
     expect run_command("stale -", input: input) == CommandResult {
       exit_code: 1,
@@ -474,7 +478,7 @@ test "an optional column that's nearly named right is a mistake for every comman
       `the column "JPEG_block" has to be spelled jpeg_block, on line 1`,
     ),
   )
-  input = "{catalog_of([]).trim_end()},{names}\n{row}\n"
+  input = file_of("{plain_header},{names}", [row])
   with_tool(() => {
     for command in every_command {
       expect run_command(command, input: input)
@@ -532,7 +536,7 @@ test "both commands match a model that moves real pixels" (draws: List<Draw>, ha
   })
 
   input = if has_blocks {
-    with_block_column(catalog_of(cases.map(case => case.row_with_block())))
+    file_of(header_with_blocks, cases.map(case => case.row_with_block()))
   } else {
     catalog_of(cases.map(case => case.row()))
   }
@@ -586,7 +590,7 @@ fn recorded_cases(draws: [(Draw, History)]) -> List<model.Case> {
 }
 
 fn full_catalog_of(cases: [model.Case]) -> Text {
-  with_block_column(recorded_catalog_of(cases.map(case => case.full_row())))
+  file_of(full_header, cases.map(case => case.full_row()))
 }
 
 test "with records, the reports still match the model" (draws: List<(Draw, History)>)
@@ -690,7 +694,7 @@ test "however a pinned row is edited, it's compared with the thumbnail that was 
   after = model.Case { ..draw.edited(edits).case("a.jpg"), record: before.pinned().record }
   stale = model.stale([after])
   with_tool(() => {
-    pinned = run_command("pin -", input: with_block_column(catalog_of([before.row_with_block()])))
+    pinned = run_command("pin -", input: file_of(header_with_blocks, [before.row_with_block()]))
     edited = pinned.stdout.replace(before.row_with_block(), after.row_with_block())
     expect run_command("stale -", input: edited) == CommandResult { stdout: stale }
   })

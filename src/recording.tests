@@ -1,14 +1,17 @@
 import random
-import ./helpers { catalog_of, recorded_catalog_of }
+import ./helpers { catalog_of, file_of, header_with_records, plain_header }
 
-expect rewrite(catalog_of([]), Map()) == recorded_catalog_of([])
+expect rewrite(catalog_of([]), Map()) == file_of(header_with_records, [])
 
 test "quoting and line ends are as in the reports" {
-  header = catalog_of([]).trim_end()
   expect rewrite(
-    "\u{feff}{header}\r\n\r\n\"a\",1,1,1,0,0,1,1,1,1\r\n\"b\r\nc\", 1,1,1,0,0,1,1,1,1",
+    "\u{feff}{plain_header}\r\n\r\n\"a\",1,1,1,0,0,1,1,1,1\r\n\"b\r\nc\", 1,1,1,0,0,1,1,1,1",
     Map(),
-  ) == recorded_catalog_of(["a,1,1,1,0,0,1,1,1,1,,,,", "\"b\r\nc\", 1,1,1,0,0,1,1,1,1,,,,"])
+  )
+    == file_of(header_with_records, [
+      "a,1,1,1,0,0,1,1,1,1,,,,",
+      "\"b\r\nc\", 1,1,1,0,0,1,1,1,1,,,,",
+    ])
 }
 
 type Name = Text where not it.is_empty()

@@ -1,14 +1,14 @@
 // Both files are read by these rules, so these tests try each one's own `parse`.
 import ./catalog
 import ./done
-import ./helpers { catalog_of, done_of }
+import ./helpers { batch_header, catalog_of, plain_header }
 
 type File = catalog | done
 
 fn File.header(self) -> Text {
   match self {
-    :catalog => catalog_of([]).trim_end()
-    :done => done_of([]).trim_end()
+    :catalog => plain_header
+    :done => batch_header
   }
 }
 
