@@ -1,18 +1,14 @@
 import random
 import ./helpers {
   catalog_of, file_of, full_header, generated_picture, header_with_blocks, header_with_records,
-  picture, plain_header, rect, size,
+  picture, plain_header, rect, refusal_by, size,
 }
 import ./picture as pictures { Orientation }
 import ./transform
 
 type Name = Text where not it.is_empty()
 
-fn refusal(bytes: [u8]) -> Text {
-  _ = parse(bytes) catch e { return e.message }
-  "accepted"
-}
-
+fn refusal(bytes: [u8]) -> Text { refusal_by(() => parse(bytes)) }
 fn row_refusal(row: Str) -> Text { refusal(catalog_of(["good,1,1,1,0,0,1,1,1,1", row])) }
 
 test "columns are found by name, and others are ignored" {
@@ -66,13 +62,6 @@ test "a bad row is refused, with its line" {
   expect row_refusal("a,1,1,1,-1,0,1,1,1,1") == "mark_x: must be 0 to 2147483646, on line 3"
   expect row_refusal("a,1,1,1,0,0,1,1,1.5,1") == "box_width: must be a whole number, on line 3"
   expect row_refusal("a,1,1") == "a row has a different number of cells than the header, on line 3"
-}
-
-test "a damaged catalog is read or refused, and never crashes" (position: u16, new_byte: u8?) {
-  var input = catalog_of([`"a",400,300,6,10,20,50,60,160,90`]).into_bytes()
-  index = Int(position) % input.size
-  if new_byte is some(byte) { input[index] = byte } else { input.truncate(index) }
-  _ = refusal(input)
 }
 
 test "a whole number may have spaces, a sign, leading zeros or a fraction of zeros" {

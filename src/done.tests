@@ -1,15 +1,11 @@
-import ./helpers { batch_header, catalog_of, done_of, rect, size }
+import ./helpers { batch_header, catalog_of, done_of, rect, refusal_by, size }
 import ./transform
 
 fn three_entries() -> List<Entry> {
   catalog.parse(catalog_of(["a,9,9,1,0,0,1,1,1,1", "b,9,9,1,0,0,1,1,1,1", "b,9,9,1,0,0,1,1,2,2"]))
 }
 
-fn refusal(bytes: [u8]) -> Text {
-  _ = parse(bytes, three_entries()) catch e { return e.message }
-  "accepted"
-}
-
+fn refusal(bytes: [u8]) -> Text { refusal_by(() => parse(bytes, three_entries())) }
 fn line_refusal(line: Str) -> Text { refusal(done_of(["1,a,1x1+0+0,no,0,1x1", line])) }
 
 expect parse(done_of([]), three_entries()).is_empty()
@@ -76,10 +72,3 @@ test "the first bad line is the one that's named, whatever is wrong with it and 
 
 expect refusal(concat([done_of(["1,a,1x1+0+0,no,0,1x1"]), "2,", [0xc3], "\n"]))
   == "it isn't UTF-8, on line 3"
-
-test "a damaged file is read or refused, and never crashes" (position: u16, new_byte: u8?) {
-  var input = done_of([`2,"b",1x2+3+4,yes,180,5x6`, "1,a,1x1+0+0,no,0,1x1"]).into_bytes()
-  index = Int(position) % input.size
-  if new_byte is some(byte) { input[index] = byte } else { input.truncate(index) }
-  _ = refusal(input)
-}

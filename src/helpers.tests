@@ -1,6 +1,7 @@
 // Short ways to write values in tests.
 import ./geometry { Dimensions, Offset, Rect, Side }
 import ./picture { Orientation, Picture }
+import ./sheet { Invalid }
 
 pub fn size(width: Side, height: Side) -> Dimensions { Dimensions { width, height } }
 
@@ -31,6 +32,12 @@ pub fn file_of(header: Str, rows: [Text]) -> Text {
 
 pub fn catalog_of(rows: [Text]) -> Text { file_of(plain_header, rows) }
 pub fn done_of(lines: [Text]) -> Text { file_of(batch_header, lines) }
+
+// The message with which `read` refuses a file, or "accepted".
+pub fn refusal_by<T>(read: fn() -> T fails Invalid) -> Text {
+  _ = read() catch e { return e.message }
+  "accepted"
+}
 
 // Makes a valid picture from any generated values, by folding `seed` into the upright picture.
 pub fn generated_picture(upright: Dimensions, orientation: Orientation, seed: Rect) -> Picture {

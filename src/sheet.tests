@@ -1,7 +1,7 @@
 // Both files are read by these rules, so these tests try each one's own `parse`.
 import ./catalog
 import ./done
-import ./helpers { batch_header, catalog_of, plain_header }
+import ./helpers { batch_header, catalog_of, done_of, plain_header, refusal_by }
 
 type File = catalog | done
 
@@ -21,17 +21,11 @@ fn File.good_row(self, row: Int) -> Text {
 
 // DONE is read against a catalog with a row for each of its lines.
 fn File.refusal(self, bytes: [u8]) -> Text {
-  rows = List.filled(bytes.count(byte => byte == '\n'), File.catalog.good_row(1))
-  {
-    match self {
-      :catalog => _ = catalog.parse(bytes)
-      :done => _ = done.parse(bytes, catalog.parse(catalog_of(rows)))
-    }
-  } catch e {
-    return e.message
+  rows = List.filled(bytes.split('\n').count(), File.catalog.good_row(1))
+  match self {
+    :catalog => refusal_by(() => catalog.parse(bytes))
+    :done => refusal_by(() => done.parse(bytes, catalog.parse(catalog_of(rows))))
   }
-
-  "accepted"
 }
 
 table GoodCell | text: Str {
@@ -96,4 +90,17 @@ test "text that isn't UTF-8 is blamed on the line of its first bad byte" (
   (before, after, _) = file.around_cell(above, own, below)
   message = file.refusal(concat([before, bad, after, each("", "\n"), bad]))
   expect message.contains("isn't UTF-8") and first_line_named(message) == 1 + before.count("\n")
+}
+
+test "a damaged file is read or refused, and never crashes" (position: u16, new_byte: u8?) {
+  (file, good) = each(
+    (File.catalog, catalog_of([`"a",400,300,6,10,20,50,60,160,90`])),
+    (File.done, done_of([`2,"a",1x2+3+4,yes,180,5x6`, "1,a,1x1+0+0,no,0,1x1"])),
+  )
+  expect file.refusal(good) == "accepted"
+
+  var input = good.into_bytes()
+  index = Int(position) % input.size
+  if new_byte is some(byte) { input[index] = byte } else { input.truncate(index) }
+  _ = file.refusal(input)
 }
