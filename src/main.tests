@@ -1,13 +1,8 @@
 // These tests run the real main, and the real Go module, on a simulated machine.
 import server/scenarios { CommandResult, run_command, start_command, write_file }
-import ./geometry { Rect }
 import ./helpers {
-  catalog_of, done_of, file_of, full_header, generated_picture, header_with_blocks,
-  header_with_records, plain_header, record_names, rect, size,
+  catalog_of, done_of, file_of, header_with_blocks, header_with_records, plain_header, record_names,
 }
-import ./model
-import ./picture { Orientation }
-import ./transform { QuarterTurns }
 
 const photos = catalog_of([
   "harbor.jpg,4000,3000,1,2900,1200,600,500,200,200",
@@ -20,7 +15,7 @@ const photos = catalog_of([
 // Each of these reads the catalog from standard input.
 const every_command: List<Text> = ["crops -", "stale -", "batch -", "record - none.csv", "pin -"]
 
-fn with_tool(scene: fn()) {
+pub fn with_tool(scene: fn()) {
   scenarios.run(
     main,
     autostart: false,
@@ -503,201 +498,3 @@ test "a reader that goes away ends the tool with 141" with scenarios {
     expect process.wait_for_exit(1m) == 141
   })
 }
-
-// The model visits every pixel, so its pictures are small.
-type SmallSide = Int where 1 <= it <= 16
-
-data Draw {
-  upright: (SmallSide, SmallSide),
-  orientation: Orientation,
-  seed: Rect,
-  box: (SmallSide, SmallSide),
-  block: SmallSide?,
-}
-
-fn Draw.case(self, name: Str) -> model.Case {
-  upright = size(@upright.0, @upright.1)
-  mark = generated_picture(upright, @orientation, @seed).mark
-  model.Case {
-    name,
-    upright,
-    orientation: @orientation,
-    mark,
-    box: size(@box.0, @box.1),
-    block: @block,
-  }
-}
-
-test "both commands match a model that moves real pixels" (draws: List<Draw>, has_blocks: Bool)
-    with scenarios {
-  cases = List.filled_by(draws.size, index => {
-    case = draws[index].case("{index}.jpg")
-    if has_blocks { case } else { model.Case { ..case, block: none } }
-  })
-
-  input = if has_blocks {
-    file_of(header_with_blocks, cases.map(case => case.row_with_block()))
-  } else {
-    catalog_of(cases.map(case => case.row()))
-  }
-
-  crops = model.crops(cases)
-  stale = model.stale(cases)
-  with_tool(() => {
-    expect run_command("crops -", input: input) == CommandResult { stdout: crops }
-    expect run_command("stale -", input: input) == CommandResult { stdout: stale }
-  })
-}
-
-// What happened to a row. A record that's wholly random would hardly ever be nearly right.
-type History =
-  | never_recorded
-  | up_to_date
-  | mark_moved(Rect)
-  | block_changed(SmallSide?)
-  | replaced(SmallSide, SmallSide)
-  | other_crop(SmallSide, SmallSide, SmallSide, SmallSide)
-  | any_crop(Rect)
-  | other_way_up(Bool, QuarterTurns)
-  | other_size(SmallSide, SmallSide)
-
-fn History.record(self, draw: Draw) -> model.Made? {
-  today = draw.case("").today()
-  match self {
-    :never_recorded => none
-    :up_to_date => today
-    :mark_moved(seed) => Draw { ..draw, seed }.case("").today()
-    :block_changed(block) => Draw { ..draw, block }.case("").today()
-    :replaced(width, height) => Draw { ..draw, upright: (width, height) }.case("").today()
-    :other_crop(x, y, width, height) => model.Made {
-      ..today,
-      crop: rect(x - 1, y - 1, width, height),
-    }
-    :any_crop(crop) => model.Made { ..today, crop }
-    :other_way_up(is_flipped, turns) => model.Made {
-      ..today,
-      flip_and_turn: "{if is_flipped { "yes" } else { "no" }},{90 * turns}",
-    }
-    :other_size(width, height) => model.Made { ..today, size: size(width, height) }
-  }
-}
-
-fn recorded_cases(draws: [(Draw, History)]) -> List<model.Case> {
-  List.filled_by(draws.size, index => {
-    (draw, history) = draws[index]
-    model.Case { ..draw.case("{index}.jpg"), record: history.record(draw) }
-  })
-}
-
-fn full_catalog_of(cases: [model.Case]) -> Text {
-  file_of(full_header, cases.map(case => case.full_row()))
-}
-
-test "with records, the reports still match the model" (draws: List<(Draw, History)>)
-    with scenarios {
-  cases = recorded_cases(draws)
-  input = full_catalog_of(cases)
-  crops = model.crops(cases)
-  stale = model.stale(cases)
-  with_tool(() => {
-    expect run_command("crops -", input: input) == CommandResult { stdout: crops }
-    expect run_command("stale -", input: input) == CommandResult { stdout: stale }
-  })
-}
-
-fn batch_command(gains_only: Bool, limit: SmallSide?) -> Text {
-  var command = "batch -"
-  if gains_only { command.add(" --gains-only") }
-  if limit is some(most) { command.add(" --limit {most}") }
-  command
-}
-
-test "batch matches the model" (draws: List<(Draw, History)>, gains_only: Bool, limit: SmallSide?)
-    with scenarios {
-  cases = recorded_cases(draws)
-  input = full_catalog_of(cases)
-  batch = model.batch(cases, model.chosen(cases, gains_only, limit))
-  with_tool(() => {
-    expect run_command(batch_command(gains_only, limit), input: input)
-      == CommandResult { stdout: batch }
-  })
-}
-
-test "what's recorded from a batch is no longer listed, and the rest is listed as before" (
-  draws: List<(Draw, History)>,
-  gains_only: Bool,
-  limit: SmallSide?,
-  made_bits: u64,
-) with scenarios {
-  cases = recorded_cases(draws)
-  input = full_catalog_of(cases)
-  chosen = model.chosen(cases, gains_only, limit)
-  is_made = List.filled_by(
-    cases.size,
-    index => chosen.has(index) and ((made_bits >> (index % 64)) & 1) == 0,
-  )
-  others =
-    model.stale(range_of(cases.size).filter(index => not is_made[index]).map(index => cases[index]))
-  with_tool(() => {
-    lines = run_command(batch_command(gains_only, limit), input: input).stdout
-      .lines()
-      .map(line => "{line}")
-    made =
-      range_of(chosen.size).filter(place => is_made[chosen[place]]).map(place => lines[place + 1])
-    write_file("done.csv", done_of(made.reversed()))
-    recorded = run_command("record - done.csv", input: input).stdout
-    expect run_command("stale -", input: recorded) == CommandResult { stdout: others }
-    expect run_command("crops -", input: recorded) == run_command("crops -", input: input)
-  })
-}
-
-test "pinning fills just the empty records, and changes no report" (draws: List<(Draw, History)>)
-    with scenarios {
-  cases = recorded_cases(draws)
-  input = full_catalog_of(cases)
-  pinned = full_catalog_of(cases.map(case => case.pinned()))
-  with_tool(() => {
-    expect run_command("pin -", input: input) == CommandResult { stdout: pinned }
-    for command in ["crops -", "stale -", "batch -", "batch - --gains-only"] {
-      expect run_command(command, input: pinned) == run_command(command, input: input)
-    }
-  })
-}
-
-type Edit =
-  | picture(SmallSide, SmallSide)
-  | orientation(Orientation)
-  | mark(Rect)
-  | box(SmallSide, SmallSide)
-  | block(SmallSide?)
-
-fn Draw.edited(self, edits: [Edit]) -> Draw {
-  var draw = self
-  for change in edits {
-    match change {
-      :picture(width, height) => draw.upright = (width, height)
-      :orientation(orientation) => draw.orientation = orientation
-      :mark(seed) => draw.seed = seed
-      :box(width, height) => draw.box = (width, height)
-      :block(block) => draw.block = block
-    }
-  }
-
-  draw
-}
-
-test "however a pinned row is edited, it's compared with the thumbnail that was really made" (
-  draw: Draw,
-  edits: List<Edit>,
-) with scenarios {
-  before = draw.case("a.jpg")
-  after = model.Case { ..draw.edited(edits).case("a.jpg"), record: before.pinned().record }
-  stale = model.stale([after])
-  with_tool(() => {
-    pinned = run_command("pin -", input: file_of(header_with_blocks, [before.row_with_block()]))
-    edited = pinned.stdout.replace(before.row_with_block(), after.row_with_block())
-    expect run_command("stale -", input: edited) == CommandResult { stdout: stale }
-  })
-}
-
-fn range_of(count: Size) -> List<Int> { List.filled_by(count, index => index) }
