@@ -1,10 +1,11 @@
-// These tests run the real main, and the real Go module, on a simulated machine.
+// Worked examples of each command. Mistakes are in refusals.tests, and generated catalogs are in
+// against_model.tests.
 import server/scenarios { CommandResult, run_command, start_command, write_file }
 import ./helpers {
   catalog_of, done_of, file_of, header_with_blocks, header_with_records, plain_header, record_names,
 }
 
-const photos = catalog_of([
+pub const photos = catalog_of([
   "harbor.jpg,4000,3000,1,2900,1200,600,500,200,200",
   "selfie.jpg,4000,3000,7,1000,900,800,900,600,200",
   `"Ann, waving.jpg",4000,3000,6,1000,200,800,900,600,200`,
@@ -12,9 +13,7 @@ const photos = catalog_of([
   "icon.png,64,48,8,8,24,32,16,200,200",
 ])
 
-// Each of these reads the catalog from standard input.
-const every_command: List<Text> = ["crops -", "stale -", "batch -", "record - none.csv", "pin -"]
-
+// Runs the real main, and the real Go module, on a simulated machine that has these two files.
 pub fn with_tool(scene: fn()) {
   scenarios.run(
     main,
@@ -82,7 +81,7 @@ test "with nothing to make again, stale prints just the header" with scenarios {
   })
 }
 
-const repeated_names = catalog_of([
+pub const repeated_names = catalog_of([
   "a.jpg,400,300,1,0,0,100,100,100,100",
   "",
   "b.jpg,400,300,3,50,100,100,100,100,100",
@@ -233,15 +232,6 @@ test "a block that would cut the mark neither moves the crop nor lists the row" 
   })
 }
 
-test "a limit has to be a whole number from 1" with scenarios {
-  with_tool(() => {
-    for limit in ["0", "00", "-1", "1.5", "2.0", "ten", ""] {
-      ended = run_command("batch - --limit {limit}".trim_end(), input: repeated_names)
-      expect ended.exit_code == 2 and ended.stdout == "" and ended.stderr.contains("--limit")
-    }
-  })
-}
-
 test "record adds the four columns, and keeps every other cell's text" with scenarios {
   before = """
     id,name,width,height,orientation,mark_x,mark_y,mark_width,mark_height,box_width,box_height,id
@@ -365,129 +355,6 @@ test "a mark that's moved after pinning is noticed" with scenarios {
     pinned = run_command("pin -", input: catalog_of(["a.jpg,400,300,1,0,100,100,100,100,100"]))
     edited = pinned.stdout.replace("a.jpg,400,300,1,0,", "a.jpg,400,300,1,300,")
     expect run_command("stale -", input: edited) == CommandResult { stdout: expected }
-  })
-}
-
-test "a mistake in DONE prints nothing, and says where it is" with scenarios {
-  made = done_of(["4,c.jpg,300x300+100+0,no,270,100x100", "1,b.jpg,300x300+100+0,no,180,100x100"])
-  with_tool(() => {
-    write_file("jobs.csv", made)
-    expect run_command("record - jobs.csv", input: repeated_names) == CommandResult {
-      exit_code: 1,
-      stderr: "thumbcrop: DONE: name: isn't the name of row 1 in the catalog, on line 3\n",
-    }
-  })
-}
-
-test "a stray quote is blamed on the line where its row starts" with scenarios {
-  cells = "400,300,3,0,100,100,100,100,100"
-  made = "300x300+100+0,no,180,100x100"
-  good = catalog_of(["a,{cells}", "b,{cells}", "\"c, d\",{cells}"])
-  bad_done = done_of(["1,\"a,{made}", "2,b,{made}", "3,\"c, d\",{made}"])
-  bad_catalog =
-    catalog_of(["\"two\nlines\",{cells}", "", "\"a,{cells}", "b,{cells}", "\"c, d\",{cells}"])
-  reason = "isn't valid CSV: there's text after a cell's closing quote"
-  hint = "(a quote inside a quoted cell has to be doubled)"
-  with_tool(() => {
-    write_file("c.csv", good)
-    expect run_command("record c.csv -", input: bad_done) == CommandResult {
-      exit_code: 1,
-      stderr: "thumbcrop: DONE: the row that starts on line 2 {reason}, on line 4 {hint}\n",
-    }
-
-    expect run_command("pin -", input: bad_catalog) == CommandResult {
-      exit_code: 1,
-      stderr: "thumbcrop: the row that starts on line 5 {reason}, on line 7 {hint}\n",
-    }
-  })
-}
-
-test "record needs two files that it can read, and only one can be standard input" with scenarios {
-  with_tool(() => {
-    for files in ["- -", "photos.csv", "photos.csv x", "x none.csv"] {
-      ended = run_command("record {files}", input: photos)
-      expect ended.exit_code == 2 and ended.stdout == ""
-    }
-  })
-}
-
-test "nothing is printed if any row is bad" with scenarios {
-  with_tool(() => {
-    expect run_command(
-      "{each("crops", "stale", "batch", "pin")} -",
-      input: photos + "last.jpg,10,10,0,0,0,1,1,5,5\n",
-    )
-      == CommandResult {
-        exit_code: 1,
-        stderr: "thumbcrop: orientation: must be 1 to 8, on line 7\n",
-      }
-  })
-}
-
-test "a bad record is a mistake for every command" with scenarios {
-  input = file_of(header_with_records, ["a.jpg,400,300,1,0,0,100,100,100,100,300x300+0+0,no,0,"])
-  with_tool(() => {
-    expect run_command(each(every_command), input: input) == CommandResult {
-      exit_code: 1,
-      stderr: "thumbcrop: made_size: is empty, but the rest of the record isn't, on line 2\n",
-    }
-  })
-}
-
-test "a bad block, or a second column of them, is a mistake for every command" with scenarios {
-  row = "a.jpg,400,300,1,150,100,100,100,100,100"
-  (names, cells, message) = each(
-    ("jpeg_block", "0", "jpeg_block: must be 1 to 64, on line 2"),
-    ("jpeg_block", "65", "jpeg_block: must be 1 to 64, on line 2"),
-    ("jpeg_block,jpeg_block", "16,16", "two columns are named jpeg_block, on line 1"),
-  )
-  input = file_of("{plain_header},{names}", ["{row},{cells}"])
-  with_tool(() => {
-    for command in every_command {
-      expect run_command(command, input: input)
-        == CommandResult { exit_code: 1, stderr: "thumbcrop: {message}\n" }
-    }
-  })
-}
-
-test "a column that's repeated is named" with scenarios {
-  input = file_of("{plain_header},mark_x", ["a,400,300,3,0,100,100,100,100,100,0"])
-  with_tool(() => {
-    expect run_command("stale -", input: input) == CommandResult {
-      exit_code: 1,
-      stderr: "thumbcrop: two columns are named mark_x, on line 1\n",
-    }
-  })
-}
-
-test "an optional column that's nearly named right is a mistake for every command" with scenarios {
-  (names, row, message) = each(
-    (
-      " made_crop, made_flip, made_turn, made_size",
-      "a,4000,300,1,3900,100,100,100,100,100,300x300+0+0,no,0,100x100",
-      `the column " made_crop" has to be spelled made_crop, on line 1`,
-    ),
-    (
-      "JPEG_block",
-      "b,400,300,1,163,100,100,100,100,100,16",
-      `the column "JPEG_block" has to be spelled jpeg_block, on line 1`,
-    ),
-  )
-  input = file_of("{plain_header},{names}", [row])
-  with_tool(() => {
-    for command in every_command {
-      expect run_command(command, input: input)
-        == CommandResult { exit_code: 1, stderr: "thumbcrop: {message}\n" }
-    }
-  })
-}
-
-test "a missing file or a wrong command exits with 2" with scenarios {
-  with_tool(() => {
-    expect run_command("{each("crops", "pin")} x")
-      == CommandResult { exit_code: 2, stderr: "thumbcrop: \"x\": no such file or folder\n" }
-    expect run_command("resize photos.csv").exit_code == 2
-    expect run_command("--help").stdout.contains("usage")
   })
 }
 
