@@ -2,7 +2,8 @@
 // against_model.tests.
 import server/scenarios { CommandResult, run_command, start_command, write_file }
 import ./helpers {
-  catalog_of, done_of, file_of, header_with_blocks, header_with_records, plain_header, record_names,
+  batch_header, catalog_of, done_of, file_of, header_with_blocks, header_with_records, plain_header,
+  record_names,
 }
 
 pub const photos = catalog_of([
@@ -39,6 +40,31 @@ test "crops says how to make each thumbnail" with scenarios {
   })
 }
 
+test "crops copes with odd shapes, the largest sides, and losses of nearly none or all"
+    with scenarios {
+  input = catalog_of([
+    "wide.jpg,1366,768,1,0,0,1366,768,160,90",
+    "five.jpg,400,300,5,100,250,100,100,100,100",
+    "seven.jpg,400,300,7,100,250,100,100,100,100",
+    "largest.png,2147483647,2147483647,3,0,0,1,1,2147483647,1",
+    "hair.png,100000,99999,1,0,0,100000,1,1,1",
+    "strip.png,100000,1,1,0,0,100000,1,1,1",
+  ])
+  expected = """
+    name,crop,flip,turn,size,lost_percent
+    wide.jpg,1365x768+0+0,no,0,160x90,0.07
+    five.jpg,300x300+100+0,yes,270,100x100,0.00
+    seven.jpg,300x300+0+0,yes,90,100x100,0.00
+    largest.png,2147483647x1+0+2147483646,no,180,2147483647x1,0.00
+    hair.png,99999x99999+0+0,no,0,1x1,0.01
+    strip.png,1x1+49999+0,no,0,1x1,99.99
+
+    """
+  with_tool(() => {
+    expect run_command("crops -", input: input) == CommandResult { stdout: expected }
+  })
+}
+
 test "stale lists the changed thumbnails, worst first" with scenarios {
   expected = """
     name,size,old_crop,old_lost_percent,new_crop,new_lost_percent
@@ -67,6 +93,24 @@ test "stale compares a row's record with how it would be made today" with scenar
     moved.jpg,100x100,300x300+0+0,50.00,300x300+100+0,0.00
     resized.jpg,200x200,300x300+50+0,0.00,300x300+50+0,0.00
     turned.jpg,100x100,300x300+50+0,0.00,300x300+50+0,0.00
+
+    """
+  with_tool(() => {
+    expect run_command("stale -", input: input) == CommandResult { stdout: expected }
+  })
+}
+
+test "stale ranks by the exact loss, and not the printed one" with scenarios {
+  input = file_of(header_with_records, [
+    "less.jpg,40000,30000,1,0,0,30000,10,100,100,30000x30000+9999+0,no,0,100x100",
+    "third.jpg,40000,30000,1,0,0,30000,10,100,100,30000x30000+10000+0,no,0,100x100",
+    "also.jpg,40000,30000,1,0,0,3,10,100,100,30000x30000+1+0,no,0,100x100",
+  ])
+  expected = """
+    name,size,old_crop,old_lost_percent,new_crop,new_lost_percent
+    third.jpg,100x100,30000x30000+10000+0,33.33,30000x30000+0+0,0.00
+    also.jpg,100x100,30000x30000+1+0,33.33,30000x30000+0+0,0.00
+    less.jpg,100x100,30000x30000+9999+0,33.33,30000x30000+0+0,0.00
 
     """
   with_tool(() => {
@@ -232,6 +276,27 @@ test "a block that would cut the mark neither moves the crop nor lists the row" 
   })
 }
 
+test "a block only moves a crop left and up, and only if no more of the mark is lost"
+    with scenarios {
+  input = file_of(header_with_blocks, [
+    "edge.jpg,400,300,1,300,100,100,100,100,100,16",
+    "right.jpg,400,300,1,68,100,290,100,100,100,16",
+    "within.jpg,400,300,1,16,0,320,10,100,100,16",
+    "out.jpg,400,300,1,17,0,320,10,100,100,16",
+  ])
+  expected = """
+    name,crop,flip,turn,size,lost_percent
+    edge.jpg,300x300+100+0,no,0,100x100,0.00
+    right.jpg,300x300+63+0,no,0,100x100,0.00
+    within.jpg,300x300+16+0,no,0,100x100,6.25
+    out.jpg,300x300+27+0,no,0,100x100,6.25
+
+    """
+  with_tool(() => {
+    expect run_command("crops -", input: input) == CommandResult { stdout: expected }
+  })
+}
+
 test "record adds the four columns, and keeps every other cell's text" with scenarios {
   before = """
     id,name,width,height,orientation,mark_x,mark_y,mark_width,mark_height,box_width,box_height,id
@@ -302,6 +367,18 @@ test "record keeps a block's text, and doesn't move a crop from DONE to it" with
   })
 }
 
+test "record ignores DONE's other columns, even those that a catalog would refuse" with scenarios {
+  a = "a.jpg,400,300,3,0,100,100,100,100,100"
+  b = "b.jpg,400,300,6,100,130,100,100,100,100"
+  header = "\u{feff}{batch_header},JPEG_block,jpeg_block,jpeg_block,made_crop"
+  made = "{header}\r\n2.0,b.jpg,0300x300+030+00,no, +90.0,0100x100,8,0,x,y\r\n"
+  expected = file_of(header_with_records, ["{a},,,,", "{b},300x300+30+0,no,90,100x100"])
+  with_tool(() => {
+    write_file("c.csv", catalog_of([a, b]))
+    expect run_command("record c.csv -", input: made) == CommandResult { stdout: expected }
+  })
+}
+
 test "pin records the old module's crops, which no block moves" with scenarios {
   before = """
     {header_with_blocks},note
@@ -342,6 +419,19 @@ test "pin leaves a record as it's spelled, even if it's no longer right" with sc
   )
   with_tool(() => {
     expect run_command("pin -", input: before) == CommandResult { stdout: after }
+  })
+}
+
+test "pin keeps each cell's text, but not the file's layout" with scenarios {
+  a = " 400,300,3,0,100,100,100,100,100"
+  two_lines = "\"two\r\nlines\",400,300,7,100,250,100,100,100,+100"
+  input = "\u{feff}{plain_header}\r\n\r\n\"a.jpg\",{a}\r\n{two_lines}"
+  expected = file_of(header_with_records, [
+    "a.jpg,{a},300x300+0+0,no,180,100x100",
+    "{two_lines},300x300+100+0,yes,90,100x100",
+  ])
+  with_tool(() => {
+    expect run_command("pin -", input: input) == CommandResult { stdout: expected }
   })
 }
 

@@ -49,6 +49,16 @@ test "record needs two files that it can read, and only one can be standard inpu
   })
 }
 
+test "a DONE that can't be read is reported before a mistake in the catalog" with scenarios {
+  with_tool(() => {
+    write_file("c.csv", catalog_of(["a.jpg,400,300,9,0,100,100,100,100,100"]))
+    expect run_command("record c.csv missing.csv") == CommandResult {
+      exit_code: 2,
+      stderr: "thumbcrop: \"missing.csv\": no such file or folder\n",
+    }
+  })
+}
+
 test "nothing is printed if any row is bad" with scenarios {
   with_tool(() => {
     expect run_command(
@@ -68,6 +78,18 @@ test "a bad record is a mistake for every command" with scenarios {
     expect run_command(each(every_command), input: input) == CommandResult {
       exit_code: 1,
       stderr: "thumbcrop: made_size: is empty, but the rest of the record isn't, on line 2\n",
+    }
+  })
+}
+
+test "a bad record is a mistake even if DONE would replace it" with scenarios {
+  row = "a.jpg,400,300,3,0,100,100,100,100,100,300x300+0+0,No,180,100x100"
+  with_tool(() => {
+    write_file("c.csv", file_of(header_with_records, [row]))
+    write_file("done.csv", done_of(["1,a.jpg,300x300+100+0,no,180,100x100"]))
+    expect run_command("record c.csv done.csv") == CommandResult {
+      exit_code: 1,
+      stderr: "thumbcrop: made_flip: must be yes or no, on line 2\n",
     }
   })
 }
@@ -116,6 +138,16 @@ test "an optional column that's nearly named right is a mistake for every comman
     for command in every_command {
       expect run_command(command, input: input)
         == CommandResult { exit_code: 1, stderr: "thumbcrop: {message}\n" }
+    }
+  })
+}
+
+test "the first misspelled column is reported, even after one that's repeated" with scenarios {
+  input = file_of("{plain_header},jpeg_block,jpeg_block,MADE_turn,Made_size", [])
+  with_tool(() => {
+    expect run_command("batch -", input: input) == CommandResult {
+      exit_code: 1,
+      stderr: "thumbcrop: the column \"MADE_turn\" has to be spelled made_turn, on line 1\n",
     }
   })
 }
