@@ -45,11 +45,7 @@ pub fn parse(bytes: [u8]) -> List<Entry> {
   // It's refused if there's any doubt about which cell a column means.
   claim if succeeds { has_good_shape(rows) }
 
-  text = bytes.utf8() else fail sheet.not_utf8("the catalog", bytes)
-
-  // A `named_reader` would refuse any name that's repeated, even of a column that's ignored.
-  var reader = csv.reader(text, ',')
-  _ = sheet.next_row(edit reader)
+  var reader = sheet.open(bytes, "the catalog")
   header = copy reader.row
   sheet.check_header(header, columns, reader.line)
   check_spelling(header, reader.line)

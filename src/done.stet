@@ -32,9 +32,8 @@ pub fn parse(bytes: [u8], entries: [Entry]) -> Map<Int, Recipe> {
 
   claim if is_good { succeeds }
 
-  text = bytes.utf8() else fail sheet.not_utf8("it", bytes)
-  var reader = csv.reader(text, ',')
-  _ = sheet.next_row(edit reader)
+  // main puts "DONE: " before each of these messages, so "it" is enough to name the file.
+  var reader = sheet.open(bytes, "it")
   header = copy reader.row
   sheet.check_header(header, columns, reader.line)
   prove bytes_of(header) == lines[0]

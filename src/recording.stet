@@ -22,7 +22,7 @@ pub fn rewrite(bytes: [u8], records: Map<Int, Recipe>) -> Text {
   }
 
   var reader = csv.reader(bytes.utf8() else panic("an accepted catalog is UTF-8"), ',')
-  _ = next_row(edit reader)
+  _ = next_accepted_row(edit reader)
   header = with_record_columns(reader.row)
   prove bytes_of(reader.row) == rows[0]
 
@@ -31,7 +31,7 @@ pub fn rewrite(bytes: [u8], records: Map<Int, Recipe>) -> Text {
   spec empty = out
   out.write_row(header)
   proof csv.written_table_grows(out.pending_text(), [], written, 0, empty)
-  while next_row(edit reader) {
+  while next_accepted_row(edit reader) {
     invariant sheet.is_reading(reader)
     invariant not out.escapes_formulas() and out.separator_byte() == ','
 
@@ -57,7 +57,8 @@ pub fn rewrite(bytes: [u8], records: Map<Int, Recipe>) -> Text {
   out.take_text()
 }
 
-fn next_row(edit reader: csv.Reader) -> Bool {
+// Unlike `sheet.next_row`, this can't refuse a row, since `catalog.parse` has read them all.
+fn next_accepted_row(edit reader: csv.Reader) -> Bool {
   reader.next() catch _ { panic("an accepted catalog is valid CSV") }
 }
 

@@ -12,11 +12,21 @@ pub fn BadRow.on_line(self, line: Int) -> Invalid {
   Invalid { message: "{@reason}, on line {line}" }
 }
 
-// The refusal for bytes that aren't UTF-8. `file` is what the message calls them.
-pub fn not_utf8(file: Str, bytes: [u8]) -> Invalid {
+// Returns a reader whose `row` is the file's header. `subject` is what a message calls the file.
+pub fn open(bytes: [u8], subject: Str) -> csv.Reader {
+  text = bytes.utf8()
+    else fail Invalid { message: "{subject} isn't UTF-8, on line {first_line_not_utf8(bytes)}" }
+
+  // A `named_reader` would refuse any name that's repeated, even of a column that's ignored.
+  var reader = csv.reader(text, ',')
+  _ = next_row(edit reader)
+  reader
+}
+
+fn first_line_not_utf8(bytes: [u8]) -> Int {
   index = bytes.split('\n').list().find_where(line => line.utf8() is none)
     else panic("a line break is never part of a longer character")
-  Invalid { message: "{file} isn't UTF-8, on line {index + 1}" }
+  index + 1
 }
 
 pub const padding = ascii_set(" \t")
