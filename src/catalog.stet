@@ -2,11 +2,12 @@
 
 import csv
 import system { no_limit }
+import ./catalog_header { Header, record_columns }
 import ./crop { Block, max_block }
 import ./geometry { Dimensions, Rect, max_side }
 import ./picture { Picture }
 import ./recipe { Recipe }
-import ./sheet { BadRow, Invalid, bytes_of, cell, cell_under, number, plain_number, reads_as }
+import ./sheet { BadRow, bytes_of, cell, cell_under, number, plain_number, reads_as }
 
 // `box` is the space on the page that the thumbnail was asked to fill. `record` is how the stored
 // thumbnail was made, or none if the old module made it. It's kept behind a pointer so that
@@ -19,16 +20,6 @@ pub data Entry {
   record: Frozen<Recipe>? = none,
 }
 
-const columns: [Text; 10] = [
-  "name", "width", "height", "orientation", "mark_x", "mark_y", "mark_width", "mark_height",
-  "box_width", "box_height",
-]
-
-// A catalog has all of these or none.
-pub const record_columns: recipe.Columns = ["made_crop", "made_flip", "made_turn", "made_size"]
-
-const optional_columns: List<Text> = ["jpeg_block"] + record_columns
-
 pub fn parse(bytes: [u8]) -> List<Entry> {
   // There's an entry for every row below the header, in order, with that row's own values.
   spec rows = csv.table_of(csv.without_bom(bytes, true), ',')
@@ -38,7 +29,7 @@ pub fn parse(bytes: [u8]) -> List<Entry> {
   spec is_good = bytes.utf8() is not none
     and csv.is_table(csv.without_bom(bytes, true), ',', no_limit)
     and rows.size > 0
-    and is_good_header(rows[0])
+    and catalog_header.is_good(rows[0])
     and every i in 1..rows.size { is_good_row(rows[0], rows[i]) }
   claim if is_good { succeeds }
 
@@ -46,12 +37,8 @@ pub fn parse(bytes: [u8]) -> List<Entry> {
   claim if succeeds { has_good_shape(rows) }
 
   var reader = sheet.open(bytes, "the catalog")
-  header = copy reader.row
-  sheet.check_header(header, columns, reader.line)
-  check_spelling(header, reader.line)
-  has_records = check_record_columns(header, reader.line)
-  has_blocks = check_block_column(header, reader.line)
-  prove bytes_of(header) == rows[0]
+  header = catalog_header.read(reader.row, reader.line)
+  prove bytes_of(header.names) == rows[0]
 
   var entries = List<Entry>()
   while sheet.next_row(edit reader) {
@@ -64,149 +51,80 @@ pub fn parse(bytes: [u8]) -> List<Entry> {
     invariant if is_good { csv.is_table(reader.remaining(), ',', no_limit) }
 
     prove bytes_of(reader.row) == rows[entries.size + 1]
-    entry = read_entry(header, reader.row, has_records, has_blocks) catch e {
-      fail e.on_line(reader.line)
-    }
-
+    entry = read_entry(header, reader.row) catch e { fail e.on_line(reader.line) }
     entries.push(entry)
   }
 
   entries
 }
 
-// An optional column that's nearly named right would otherwise be ignored without a word.
-fn check_spelling(header: [Text], line: Int) {
-  claim succeeds == has_no_misspelling(bytes_of(header))
+fn read_entry(header: Header, row: [Text]) -> Entry {
+  claim if succeeds { is_read_from(result, bytes_of(header.names), bytes_of(row)) }
+  claim if is_good_row(bytes_of(header.names), bytes_of(row)) { succeeds }
 
-  for name in header {
-    if corrected(name) is some(column) {
-      fail Invalid { message: "the column \"{name}\" has to be spelled {column}, on line {line}" }
-    }
-  }
-}
-
-// Returns the optional column that `name` is a misspelling of, if there is one.
-fn corrected(name: [u8]) -> Text? {
-  claim (result is not none) == is_nearly_optional(name)
-
-  trimmed = name.trim_chars(sheet.padding)
-  optional_columns.first_where(column => name != column and trimmed.equals_no_case_ascii(column))
-}
-
-// Returns whether the header has the columns for records.
-fn check_record_columns(header: [Text], line: Int) -> Bool {
-  claim succeeds
-    == (has_no_record_column(bytes_of(header))
-      or sheet.has_each_once(bytes_of(header), record_columns))
-  claim if succeeds { result != has_no_record_column(bytes_of(header)) }
-
-  if not record_columns.any(column => header.has(column)) { return false }
-  sheet.check_header(header, record_columns, line)
-  true
-}
-
-// Returns whether the header has the column for blocks.
-fn check_block_column(header: [Text], line: Int) -> Bool {
-  claim succeeds == has_block_once_at_most(bytes_of(header))
-  claim if succeeds { result == bytes_of(header).has("jpeg_block".bytes) }
-
-  if header.count(name => name == "jpeg_block") > 1 {
-    fail Invalid { message: "two columns are named jpeg_block, on line {line}" }
-  }
-
-  header.has("jpeg_block")
-}
-
-fn read_entry(header: [Text], row: [Text], has_records: Bool, has_blocks: Bool) -> Entry {
-  proved require has_records or has_no_record_column(bytes_of(header))
-  proved require has_blocks or not bytes_of(header).has("jpeg_block".bytes)
-
-  claim if succeeds { is_read_from(result, bytes_of(header), bytes_of(row)) }
-  claim if is_good_row(bytes_of(header), bytes_of(row)) { succeeds }
-
-  sheet.check_length(header, row)
-  name = cell(header, row, "name")
+  names = header.names
+  sheet.check_length(names, row)
+  name = cell(names, row, "name")
   if name.is_empty() { fail BadRow { reason: "name: can't be empty" } }
 
   stored = Dimensions {
-    width: number(header, row, "width", 1, max_side),
-    height: number(header, row, "height", 1, max_side),
+    width: number(names, row, "width", 1, max_side),
+    height: number(names, row, "height", 1, max_side),
   }
 
-  orientation = number(header, row, "orientation", 1, 8)
+  orientation = number(names, row, "orientation", 1, 8)
   mark = Rect {
-    x: number(header, row, "mark_x", 0, max_side - 1),
-    y: number(header, row, "mark_y", 0, max_side - 1),
-    width: number(header, row, "mark_width", 1, max_side),
-    height: number(header, row, "mark_height", 1, max_side),
+    x: number(names, row, "mark_x", 0, max_side - 1),
+    y: number(names, row, "mark_y", 0, max_side - 1),
+    width: number(names, row, "mark_width", 1, max_side),
+    height: number(names, row, "mark_height", 1, max_side),
   }
 
   box = Dimensions {
-    width: number(header, row, "box_width", 1, max_side),
-    height: number(header, row, "box_height", 1, max_side),
+    width: number(names, row, "box_width", 1, max_side),
+    height: number(names, row, "box_height", 1, max_side),
   }
 
   picture = Picture.marked(stored, orientation, mark)
     else fail BadRow { reason: "the marked area reaches outside the upright picture" }
 
-  block = if has_blocks { read_block(header, row) } else { none }
-  record = if has_records { read_record(header, row) } else { none }
+  block = read_block(header, row)
+  record = read_record(header, row)
   Entry { name, picture, box, block, record }
 }
 
-fn read_block(header: [Text], row: [Text]) -> Block? {
-  require row.size == header.size
+fn read_block(header: Header, row: [Text]) -> Block? {
+  require row.size == header.names.size
 
-  claim if succeeds { is_block_in(result, bytes_of(header), bytes_of(row)) }
-  claim if has_good_block(bytes_of(header), bytes_of(row)) { succeeds }
+  claim if succeeds { is_block_in(result, bytes_of(header.names), bytes_of(row)) }
+  claim if has_good_block(bytes_of(header.names), bytes_of(row)) { succeeds }
 
-  if cell(header, row, "jpeg_block").is_empty() { return none }
-  u8(number(header, row, "jpeg_block", 1, max_block))
+  if not header.has_blocks { return none }
+  if cell(header.names, row, "jpeg_block").is_empty() { return none }
+  u8(number(header.names, row, "jpeg_block", 1, max_block))
 }
 
-fn read_record(header: [Text], row: [Text]) -> Frozen<Recipe>? {
-  require row.size == header.size
+fn read_record(header: Header, row: [Text]) -> Frozen<Recipe>? {
+  require row.size == header.names.size
 
-  claim if succeeds { is_record_in(result, bytes_of(header), bytes_of(row)) }
-  claim if has_good_record(bytes_of(header), bytes_of(row)) { succeeds }
+  claim if succeeds { is_record_in(result, bytes_of(header.names), bytes_of(row)) }
+  claim if has_good_record(bytes_of(header.names), bytes_of(row)) { succeeds }
 
-  if record_columns.all(column => cell(header, row, column).is_empty()) { return none }
+  if not header.has_records { return none }
+  if record_columns.all(column => cell(header.names, row, column).is_empty()) { return none }
   for column in record_columns {
-    if cell(header, row, column).is_empty() {
+    if cell(header.names, row, column).is_empty() {
       fail BadRow { reason: "{column}: is empty, but the rest of the record isn't" }
     }
   }
 
-  Frozen.of(recipe.read(header, row, record_columns))
+  Frozen.of(recipe.read(header.names, row, record_columns))
 }
 
 pub spec fn has_good_shape(rows: [List<List<u8>>]) -> Bool {
   rows.size > 0
-    and is_good_header(rows[0])
+    and catalog_header.is_good(rows[0])
     and every i in 1..rows.size { rows[i].size == rows[0].size }
-}
-
-spec fn is_good_header(header: [List<u8>]) -> Bool {
-  sheet.has_each_once(header, columns)
-    and (has_no_record_column(header) or sheet.has_each_once(header, record_columns))
-    and has_block_once_at_most(header)
-    and has_no_misspelling(header)
-}
-
-spec fn has_no_misspelling(header: [List<u8>]) -> Bool {
-  every name in header { not is_nearly_optional(name) }
-}
-
-// Whether the name differs from an optional column's, but only in its case or the spaces and tabs
-// around it. This mustn't use the names that it checks.
-spec fn is_nearly_optional(name: [u8]) -> Bool {
-  any column in ["jpeg_block", "made_crop", "made_flip", "made_turn", "made_size"] {
-    name != column.bytes and name.trim_chars(ascii_set(" \t")).equals_no_case_ascii(column.bytes)
-  }
-}
-
-spec fn has_block_once_at_most(header: [List<u8>]) -> Bool {
-  header.count(name => name == "jpeg_block".bytes) <= 1
 }
 
 // This mustn't use the limit that it checks.
@@ -218,10 +136,6 @@ spec fn is_block_in(block: Block?, header: [List<u8>], row: [List<u8>]) -> Bool 
   is_empty = cell_under(header, row, "jpeg_block") == ""
   side = block else return is_empty
   not is_empty and reads_as(header, row, "jpeg_block", side)
-}
-
-spec fn has_no_record_column(header: [List<u8>]) -> Bool {
-  every column in record_columns { not header.has(column.bytes) }
 }
 
 spec fn has_no_record(header: [List<u8>], row: [List<u8>]) -> Bool {

@@ -35,7 +35,7 @@ pub fn parse(bytes: [u8], entries: [Entry]) -> Map<Int, Recipe> {
   // main puts "DONE: " before each of these messages, so "it" is enough to name the file.
   var reader = sheet.open(bytes, "it")
   header = copy reader.row
-  sheet.check_header(header, columns, reader.line)
+  sheet.check_columns(header, columns, reader.line)
   prove bytes_of(header) == lines[0]
 
   var records = Map<Int, Recipe>()

@@ -2,7 +2,8 @@
 
 import csv
 import system { no_limit }
-import ./catalog { record_columns }
+import ./catalog
+import ./catalog_header { record_columns }
 import ./recipe { Recipe }
 import ./sheet { bytes_of }
 

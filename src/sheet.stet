@@ -39,7 +39,8 @@ pub fn next_row(edit reader: csv.Reader) -> Bool {
   }
 }
 
-pub fn check_header(header: [Text], columns: [Text], line: Int) {
+// Refuses a header unless it has each of these columns just once.
+pub fn check_columns(header: [Text], columns: [Text], line: Int) {
   claim succeeds == has_each_once(bytes_of(header), columns)
 
   for column in columns {
@@ -63,7 +64,7 @@ pub fn cell(header: [Text], row: [Text], column: Str) -> Str {
 
   claim result.bytes == cell_under(bytes_of(header), bytes_of(row), column)
 
-  row[header.find(column) else panic("check_header looks for every column that's read")]
+  row[header.find(column) else panic("check_columns looks for every column that's read")]
 }
 
 pub fn number(header: [Text], row: [Text], column: Str, least: Int, most: Int) -> Int {
