@@ -10,14 +10,10 @@ pub data Recipe { crop: Rect, transform: Transform, size: Dimensions }
 // What a file calls its columns for the crop, the flip, the turn and the size.
 pub type Columns = [Text; 4]
 
-// The crop, the flip, the turn and the size, as the reports spell them.
+// The crop, the flip, the turn and the size, as `crops`, `batch` and a record all spell them.
 pub fn Recipe.cells(self) -> [Text; 4] {
-  (flip, turn) = transform_texts(@transform)
-  [rect_text(@crop), flip, turn, dimensions_text(@size)]
-}
-
-pub fn transform_texts(way_up: Transform) -> (Text, Text) {
-  (if way_up.is_flipped { "yes" } else { "no" }, "{90 * way_up.turns}")
+  flip = if @transform.is_flipped { "yes" } else { "no" }
+  [rect_text(@crop), flip, "{90 * @transform.turns}", dimensions_text(@size)]
 }
 
 pub fn dimensions_text(size: Dimensions) -> Text { "{size.width}x{size.height}" }

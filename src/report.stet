@@ -41,25 +41,20 @@ fn crops_row(thumbnail: Thumbnail) -> [Text; 6] {
       .apply(thumbnail.crop, thumbnail.picture.stored),
   )
 
-  (flip, turn) = flip_and_turn(thumbnail.picture)
-  [
-    thumbnail.name,
-    recipe.rect_text(thumbnail.crop),
-    flip,
-    turn,
-    recipe.dimensions_text(thumbnail.size),
-    "{loss.of(thumbnail.picture, thumbnail.crop).percent()}",
-  ]
+  proof flip_and_turn_give_any_window(thumbnail)
+  [cut, flip, turn, size] = thumbnail.recipe().cells()
+  [thumbnail.name, cut, flip, turn, size, "{loss.of(thumbnail.picture, thumbnail.crop).percent()}"]
 }
 
-fn flip_and_turn(photo: Picture) -> (Text, Text) {
+// Today's flip and turn depend only on the picture, so they'd be right wherever it was cut.
+proof fn flip_and_turn_give_any_window(thumbnail: Thumbnail) {
+  spec photo = thumbnail.picture
+  spec cells = thumbnail.recipe().cells()
   claim every window: Rect {
     if photo.upright().holds(window) {
-      gives_window(photo, photo.to_stored(window), result.0, result.1, window)
+      gives_window(photo, photo.to_stored(window), cells[1], cells[2], window)
     }
   }
-
-  recipe.transform_texts(picture.to_upright(photo.orientation))
 }
 
 // Whether cutting `cut` out of the file, flipping it and turning it gives `window` of the upright
@@ -142,8 +137,8 @@ fn batch_row(comparison: Comparison) -> [Text; 6] {
 
   claim every i in 0..5 { result[i + 1] == crops_row(comparison.thumbnail)[i] }
 
-  [name, cut, flip, turn, size, _] = crops_row(comparison.thumbnail)
-  ["{comparison.row}", name, cut, flip, turn, size]
+  [cut, flip, turn, size] = comparison.thumbnail.recipe().cells()
+  ["{comparison.row}", comparison.thumbnail.name, cut, flip, turn, size]
 }
 
 spec fn csv_line(cells: [Text]) -> [u8] { csv.format_row(cells, cells.size, ',') + ['\n'] }
