@@ -7,7 +7,9 @@ import ./recipe { Recipe }
 import ./sheet { BadRow, Invalid, bytes_of, cell, cell_under, number, plain_number, reads_as }
 
 const recipe_columns: recipe.Columns = ["crop", "flip", "turn", "size"]
-const columns: [Text; 6] = ["row", "name", "crop", "flip", "turn", "size"]
+
+// `batch` prints these as its header, in this order, so that its output can be read back as DONE.
+pub const columns: List<Text> = ["row", "name"] + recipe_columns
 
 // Returns the new records by their `row`, which is 1 for the first of the catalog's entries.
 pub fn parse(bytes: [u8], entries: [Entry]) -> Map<Int, Recipe> {

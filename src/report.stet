@@ -1,6 +1,7 @@
 // Writes the commands' results as CSV.
 
 import csv
+import ./done
 import ./geometry { Dimensions, Rect }
 import ./loss
 import ./picture { Picture }
@@ -14,16 +15,19 @@ const stale_header: [Text; 6] = [
   "name", "size", "old_crop", "old_lost_percent", "new_crop", "new_lost_percent",
 ]
 
-const batch_header: [Text; 6] = ["row", "name", "crop", "flip", "turn", "size"]
+// Returns the header, and then a line for each item.
+fn csv_text<T>(header: [Text], items: [T], row_of: fn(T) -> [Text; 6]) -> Text {
+  var out = csv.Writer.for_programs(',', line_ending: :lf)
+  out.write_row(header)
+  for item in items { out.write_row(row_of(item)) }
+  out.take_text()
+}
 
 // Says how to make each thumbnail: cut out the crop, flip it, turn it, and scale it to the size.
 pub fn crops(thumbnails: [Thumbnail]) -> Text {
   claim result == csv_line(crops_header) + thumbnails.flat_map(each => csv_line(crops_row(each)))
 
-  var out = csv.Writer.for_programs(',', line_ending: :lf)
-  out.write_row(crops_header)
-  for thumbnail in thumbnails { out.write_row(crops_row(thumbnail)) }
-  out.take_text()
+  csv_text(crops_header, thumbnails, crops_row)
 }
 
 fn crops_row(thumbnail: Thumbnail) -> [Text; 6] {
@@ -88,10 +92,7 @@ spec fn turned_pixel(image: Dimensions, degrees: Str, x: Int, y: Int) -> (Int, I
 pub fn stale(ranked: [Comparison]) -> Text {
   claim result == csv_line(stale_header) + ranked.flat_map(each => csv_line(stale_row(each)))
 
-  var out = csv.Writer.for_programs(',', line_ending: :lf)
-  out.write_row(stale_header)
-  for comparison in ranked { out.write_row(stale_row(comparison)) }
-  out.take_text()
+  csv_text(stale_header, ranked, stale_row)
 }
 
 fn stale_row(comparison: Comparison) -> [Text; 6] {
@@ -119,14 +120,12 @@ fn stale_row(comparison: Comparison) -> [Text; 6] {
   ]
 }
 
-// Says how to make each of these thumbnails again, in the order given.
+// Says how to make each of these thumbnails again, in the order given. Its lines come back as
+// DONE, so it has that file's columns.
 pub fn batch(chosen: [Comparison]) -> Text {
-  claim result == csv_line(batch_header) + chosen.flat_map(each => csv_line(batch_row(each)))
+  claim result == csv_line(done.columns) + chosen.flat_map(each => csv_line(batch_row(each)))
 
-  var out = csv.Writer.for_programs(',', line_ending: :lf)
-  out.write_row(batch_header)
-  for comparison in chosen { out.write_row(batch_row(comparison)) }
-  out.take_text()
+  csv_text(done.columns, chosen, batch_row)
 }
 
 fn batch_row(comparison: Comparison) -> [Text; 6] {
