@@ -8,10 +8,10 @@ must only panic explicitly
 import cli
 import io
 import system
-import ./catalog
+import ./catalog { Entry }
 import ./done
 import ./recording
-import ./regeneration
+import ./regeneration { Comparison }
 import ./report
 import ./thumbnail { Thumbnail }
 
@@ -60,14 +60,23 @@ fn read_all(file: cli.FileOrDash) -> List<u8> {
   io.reader_or_stdin(file.path()).read_all() catch e { fail Failure.read_failed("{e}") }
 }
 
-fn plan_thumbnails(file: cli.FileOrDash) -> List<Thumbnail> {
+fn parse_catalog(bytes: [u8]) -> List<Entry> {
+  catalog.parse(bytes) catch e { fail Failure.invalid_catalog(e.message) }
+}
+
+fn plan_thumbnails(bytes: [u8]) -> List<Thumbnail> { thumbnail.plan_all(parse_catalog(bytes)) }
+
+fn read_thumbnails(file: cli.FileOrDash) -> List<Thumbnail> {
   claim if succeeds { is_whole_catalog(result, file) }
   claim if catalog.parse failed _ { fails :invalid_catalog(_) }
   claim if catalog.parse returned _ { succeeds }
 
-  bytes = read_all(file)
-  entries = catalog.parse(bytes) catch e { fail Failure.invalid_catalog(e.message) }
-  thumbnail.plan_all(entries)
+  plan_thumbnails(read_all(file))
+}
+
+// The thumbnails to make again, worst first.
+fn read_ranking(file: cli.FileOrDash) -> List<Comparison> {
+  regeneration.rank(regeneration.compare_all(read_thumbnails(file)))
 }
 
 // Whether there's a thumbnail for each entry that was parsed from all of the file's bytes.
@@ -86,9 +95,10 @@ spec fn is_all_of(input: [u8], file: cli.FileOrDash) -> Bool {
 }
 
 fn record_done(files: RecordFiles) -> Text {
+  // A file that can't be read is reported before a mistake in the other.
   catalog_bytes = read_all(files.catalog)
   done_bytes = read_all(files.done)
-  entries = catalog.parse(catalog_bytes) catch e { fail Failure.invalid_catalog(e.message) }
+  entries = parse_catalog(catalog_bytes)
   records = done.parse(done_bytes, entries) catch e { fail Failure.invalid_done(e.message) }
   recording.rewrite(catalog_bytes, records)
 }
@@ -107,8 +117,7 @@ spec fn is_recorded_catalog(text: Str, files: RecordFiles) -> Bool {
 
 fn pin_catalog(file: cli.FileOrDash) -> Text {
   bytes = read_all(file)
-  entries = catalog.parse(bytes) catch e { fail Failure.invalid_catalog(e.message) }
-  recording.rewrite(bytes, thumbnail.missing_records(thumbnail.plan_all(entries)))
+  recording.rewrite(bytes, thumbnail.missing_records(plan_thumbnails(bytes)))
 }
 
 // Whether the text is the whole catalog, with the records that its own thumbnails were missing.
@@ -122,17 +131,18 @@ spec fn is_pinned_catalog(text: Str, file: cli.FileOrDash) -> Bool {
   }
 }
 
-fn make_report(command: Command) -> Text {
-  // Each report is about the whole catalog, and `batch` picks from what `stale` lists.
+// Returns all that the command prints: a report, or for `record` and `pin` a catalog.
+fn make_output(command: Command) -> Text {
+  // Each command's output covers the whole catalog, and `batch` picks from what `stale` lists.
   claim if succeeds {
     match command {
-      :crops(file) => any plan_thumbnails returned thumbnails {
+      :crops(file) => any read_thumbnails returned thumbnails {
         is_whole_catalog(thumbnails, file) and result == report.crops(thumbnails)
       }
-      :stale(file) => any plan_thumbnails returned thumbnails {
+      :stale(file) => any read_thumbnails returned thumbnails {
         is_whole_catalog(thumbnails, file) and is_stale_report(result, thumbnails)
       }
-      :batch(file, options) => any plan_thumbnails returned thumbnails {
+      :batch(file, options) => any read_thumbnails returned thumbnails {
         is_whole_catalog(thumbnails, file) and is_batch_report(result, thumbnails, options)
       }
       :record(files) => is_recorded_catalog(result, files)
@@ -145,10 +155,10 @@ fn make_report(command: Command) -> Text {
   claim if catalog.parse returned _ and not (done.parse failed _) { succeeds }
 
   match command {
-    :crops(file) => report.crops(plan_thumbnails(file))
-    :stale(file) => report.stale(regeneration.rank(regeneration.compare_all(plan_thumbnails(file))))
+    :crops(file) => report.crops(read_thumbnails(file))
+    :stale(file) => report.stale(read_ranking(file))
     :batch(file, options) => {
-      ranked = regeneration.rank(regeneration.compare_all(plan_thumbnails(file)))
+      ranked = read_ranking(file)
       report.batch(regeneration.batch(ranked, options.gains_only, options.limit?.count))
     }
     :record(files) => record_done(files)
@@ -171,14 +181,14 @@ spec fn is_batch_report(text: Str, thumbnails: [Thumbnail], options: BatchOption
   }
 }
 
-spec fn has_printed_report(command: Command) -> Bool {
-  any make_report(asked) returned text { identical(asked, command) and io.printed() == text }
+spec fn has_printed_output(command: Command) -> Bool {
+  any make_output(asked) returned text { identical(asked, command) and io.printed() == text }
 }
 
 fn run(command: Command) {
-  claim if succeeds { has_printed_report(command) }
+  claim if succeeds { has_printed_output(command) }
 
-  output = make_report(command)
+  output = make_output(command)
   io.with_stdout(printer => printer(output)) catch e {
     fail Failure.write_failed("the output is incomplete: {e}")
   }
@@ -190,9 +200,9 @@ fn report_error(exit_code: u8, message: Str) -> u8 {
 }
 
 fn main() -> u8 {
-  // An exit code of 0 means that the command's whole report was printed, and nothing else.
+  // An exit code of 0 means that the command's whole output was printed, and nothing else.
   claim if result == 0 {
-    any cli.read<Command> returned command { has_printed_report(command) }
+    any cli.read<Command> returned command { has_printed_output(command) }
   }
 
   // It stops short of the catalog only if the command is wrong or a file can't be read.
@@ -201,7 +211,7 @@ fn main() -> u8 {
     or io.reader_or_stdin failed _
     or io.Reader.read_all failed _
 
-  // A mistake in either file prints nothing. Otherwise it fails only if it can't write its report.
+  // A mistake in either file prints nothing. Otherwise it fails only if it can't write its output.
   claim if catalog.parse failed _ or done.parse failed _ { result == 1 and io.printed() == "" }
   claim if catalog.parse returned _ and not (done.parse failed _) {
     result == if io.with_stdout failed _ { 3 } else { 0 }

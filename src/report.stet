@@ -1,4 +1,4 @@
-// Writes the commands' results as CSV.
+// Writes the three reports, `crops`, `stale` and `batch`, as CSV.
 
 import csv
 import ./done
