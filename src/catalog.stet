@@ -1,4 +1,4 @@
-// Reads the website's catalog, a CSV file with a row for each stored thumbnail.
+// Reads the website's catalog, a CSV file with a row for each existing thumbnail.
 
 import csv
 import system { no_limit }
@@ -9,7 +9,7 @@ import ./picture { Picture }
 import ./recipe { Recipe }
 import ./sheet { BadRow, bytes_of, cell, cell_under, number, plain_number, reads_as }
 
-// `box` is the space on the page that the thumbnail was asked to fill. `record` is how the stored
+// `box` is the space on the page that the thumbnail was asked to fill. `record` is how the existing
 // thumbnail was made, or none if the old module made it. It's kept behind a pointer so that
 // rows without one take hardly any more memory.
 pub data Entry {

@@ -18,9 +18,8 @@ pub fn of(picture: Picture, crop: Rect) -> Loss {
   Loss { lost: mark.area() - kept, marked: mark.area() }
 }
 
-// What a stored thumbnail lost. If its crop isn't inside the picture, it was cut from one that has
-// since been replaced, and shows none of this one's mark.
-pub fn of_stored(picture: Picture, crop: Rect) -> Loss {
+// What an existing thumbnail lost. One that was cut from another picture shows none of this mark.
+pub fn of_old_crop(picture: Picture, crop: Rect) -> Loss {
   spec marked = picture.mark.width * picture.mark.height
   claim if picture.stored.holds(crop) {
     result == of(picture, crop)
@@ -28,8 +27,11 @@ pub fn of_stored(picture: Picture, crop: Rect) -> Loss {
     result.lost == marked and result.marked == marked
   }
 
-  if picture.stored.holds(crop) { return of(picture, crop) }
-  Loss { lost: picture.mark.area(), marked: picture.mark.area() }
+  if picture.was_replaced_since(crop) {
+    return Loss { lost: picture.mark.area(), marked: picture.mark.area() }
+  }
+
+  of(picture, crop)
 }
 
 // Compares the shares exactly, however close they are.

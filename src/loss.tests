@@ -10,16 +10,16 @@ expect loss_in(rect(0, 0, 350, 250)) == share(2700, 3000)
 expect loss_in(rect(350, 230, 1, 1)) == share(2999, 3000)
 expect loss_in(rect(0, 0, 340, 300)) == share(3000, 3000)
 
-test "a stored crop that's even a pixel outside the picture lost all of the mark" {
+test "an old crop that's even a pixel outside the picture lost all of the mark" {
   photo = picture(size(400, 300), 6, rect(10, 20, 50, 60))
-  expect of_stored(photo, rect(0, 0, 400, 300)) == share(0, 3000)
+  expect of_old_crop(photo, rect(0, 0, 400, 300)) == share(0, 3000)
   outside = each(
     rect(1, 0, 400, 300),
     rect(0, 0, 400, 301),
     rect(0, 0, 300, 400),
     rect(max_side, max_side, max_side, max_side),
   )
-  expect of_stored(photo, outside) == share(3000, 3000)
+  expect of_old_crop(photo, outside) == share(3000, 3000)
 }
 
 test "shares are compared, and not counts" {

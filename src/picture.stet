@@ -1,4 +1,5 @@
-// A picture as the website stores it, and the way between its upright and its stored pixels.
+// A picture, and the way between its upright and its stored pixels. In this program, "stored" only
+// ever means as they are in the picture's file.
 
 import ./geometry { Dimensions, Rect }
 import ./transform { Transform, flip, turn_left, turn_over, turn_right, unchanged }
@@ -33,6 +34,10 @@ pub fn Picture.upright(self) -> Dimensions {
 
   to_upright(@orientation).dimensions(@stored)
 }
+
+// Whether an existing thumbnail's crop shows that it was cut from another picture, since it isn't
+// inside this one. A replacement that the crop still fits can't be told from it.
+pub fn Picture.was_replaced_since(self, old_crop: Rect) -> Bool { not @stored.holds(old_crop) }
 
 // Returns the stored pixels that a rectangle of the upright picture shows.
 pub fn Picture.to_stored(self, rect: Rect) -> Rect {

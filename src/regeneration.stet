@@ -1,17 +1,17 @@
-// Compares the stored thumbnails with today's, and ranks those that need to be made again.
+// Compares the existing thumbnails with today's, and ranks those that need to be made again.
 
 import ./loss { Loss }
 import ./recipe { Recipe }
 import ./thumbnail { Thumbnail }
 
-// `made` is how the stored thumbnail was made, and `old_loss` is what that lost of today's mark.
+// `made` is how the existing thumbnail was made, and `old_loss` is what that lost of today's mark.
 pub type Comparison {
   pub readonly row: Int,  // The catalog's first thumbnail is 1.
   pub readonly thumbnail: Thumbnail,
   pub readonly made: Recipe,
   pub readonly old_loss: Loss,
 }
-  claim @old_loss == loss.of_stored(@thumbnail.picture, @made.crop)
+  claim @old_loss == loss.of_old_crop(@thumbnail.picture, @made.crop)
 
 pub fn compare_all(thumbnails: [Thumbnail]) -> List<Comparison> {
   claim has_each_as_made(result, thumbnails)
@@ -33,8 +33,8 @@ fn compare(row: Int, take thumbnail: Thumbnail) -> Comparison {
   claim result.row == row
   claim result.thumbnail == old thumbnail and result.thumbnail.was_made_as(result.made)
 
-  made = thumbnail.stored_recipe()
-  old_loss = loss.of_stored(thumbnail.picture, made.crop)
+  made = thumbnail.made_recipe()
+  old_loss = loss.of_old_crop(thumbnail.picture, made.crop)
   Comparison { row, thumbnail, made, old_loss }
 }
 
@@ -76,7 +76,9 @@ fn Comparison.is_gain(self) -> Bool {
     or @old_loss.is_worse_than(loss.of(@thumbnail.picture, today.crop))
 }
 
-// The ticket's words for what `--gains-only` leaves out. It counts pixels, and not shares.
+// What `--gains-only` leaves out: the flip, turn and size are already right, the old crop has the
+// new one's width and height, and the new one keeps no more marked pixels. This counts pixels, so
+// that it doesn't rely on `is_gain`'s comparison of shares.
 spec fn gains_nothing(compared: Comparison) -> Bool {
   photo = compared.thumbnail.picture
   marked = photo.mark.width * photo.mark.height

@@ -88,7 +88,7 @@ spec fn turned_pixel(image: Dimensions, degrees: Str, x: Int, y: Int) -> (Int, I
   }
 }
 
-// Lists thumbnails to make again, in the order given, with the stored crop beside the new one.
+// Lists thumbnails to make again, in the order given, with the old crop beside the new one.
 pub fn stale(ranked: [Comparison]) -> Text {
   claim result == csv_line(stale_header) + ranked.flat_map(each => csv_line(stale_row(each)))
 
@@ -113,7 +113,7 @@ fn stale_row(comparison: Comparison) -> [Text; 6] {
   [
     thumbnail.name,
     recipe.dimensions_text(thumbnail.size),
-    if thumbnail.picture.stored.holds(old_crop) { recipe.rect_text(old_crop) } else { "" },
+    if thumbnail.picture.was_replaced_since(old_crop) { "" } else { recipe.rect_text(old_crop) },
     "{comparison.old_loss.percent()}",
     recipe.rect_text(thumbnail.crop),
     "{loss.of(thumbnail.picture, thumbnail.crop).percent()}",

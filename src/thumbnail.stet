@@ -54,11 +54,12 @@ pub proof fn recipe_ignores_the_record(before: Thumbnail, after: Thumbnail) {
   claim after.recipe() == before.recipe()
 }
 
-// How the stored thumbnail was made. The old module only ever got the crop wrong.
-pub fn Thumbnail.stored_recipe(self) -> Recipe {
+// How the existing thumbnail was made. With no record, the old module made it, and that only ever
+// got the crop wrong.
+pub fn Thumbnail.made_recipe(self) -> Recipe {
   claim @was_made_as(result)
 
-  @record else Recipe { ..@recipe(), crop: @stored_crop() }
+  @record else Recipe { ..@recipe(), crop: @legacy_crop() }
 }
 
 // Returns how the old module made each thumbnail that has no record, by `row`, which starts at 1.
@@ -70,14 +71,14 @@ pub fn missing_records(thumbnails: [Thumbnail]) -> Map<Int, Recipe> {
     invariant are_missing_records(records, thumbnails[..index])
     invariant every row, _ in records { row <= index }
 
-    if planned.record is none { records[index + 1] = planned.stored_recipe() }
+    if planned.record is none { records[index + 1] = planned.made_recipe() }
   }
 
   records
 }
 
-// Asks the old module how the stored thumbnail was cut.
-fn Thumbnail.stored_crop(self) -> Rect {
+// Asks the old module how it would cut this thumbnail, whatever the record says.
+fn Thumbnail.legacy_crop(self) -> Rect {
   claim @was_cut_as(result) and @picture.stored.holds(result)
 
   old_crop = Legacy.crop(source_of(@picture), @size)
