@@ -64,14 +64,14 @@ fn parse_catalog(bytes: [u8]) -> List<Entry> {
   catalog.parse(bytes) catch e { fail Failure.invalid_catalog(e.message) }
 }
 
-fn plan_thumbnails(bytes: [u8]) -> List<Thumbnail> { thumbnail.plan_all(parse_catalog(bytes)) }
-
+// The file's bytes are freed before any thumbnail is planned, which `pin` can't do.
 fn read_thumbnails(file: cli.FileOrDash) -> List<Thumbnail> {
   claim if succeeds { is_whole_catalog(result, file) }
   claim if catalog.parse failed _ { fails :invalid_catalog(_) }
   claim if catalog.parse returned _ { succeeds }
 
-  plan_thumbnails(read_all(file))
+  entries = parse_catalog(read_all(file))
+  thumbnail.plan_all(entries)
 }
 
 // The thumbnails to make again, worst first.
@@ -117,7 +117,8 @@ spec fn is_recorded_catalog(text: Str, files: RecordFiles) -> Bool {
 
 fn pin_catalog(file: cli.FileOrDash) -> Text {
   bytes = read_all(file)
-  recording.rewrite(bytes, thumbnail.missing_records(plan_thumbnails(bytes)))
+  records = thumbnail.missing_records(thumbnail.plan_all(parse_catalog(bytes)))
+  recording.rewrite(bytes, records)
 }
 
 // Whether the text is the whole catalog, with the records that its own thumbnails were missing.
