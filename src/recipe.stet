@@ -11,9 +11,10 @@ pub data Recipe { crop: Rect, transform: Transform, size: Dimensions }
 pub type Columns = [Text; 4]
 
 // The crop, the flip, the turn and the size, as `crops`, `batch` and a record all spell them.
-pub fn Recipe.cells(self) -> [Text; 4] {
+// They're a tuple because each one would have to be copied out of an array.
+pub fn Recipe.cells(self) -> (Text, Text, Text, Text) {
   flip = if @transform.is_flipped { "yes" } else { "no" }
-  [rect_text(@crop), flip, "{90 * @transform.turns}", dimensions_text(@size)]
+  (rect_text(@crop), flip, "{90 * @transform.turns}", dimensions_text(@size))
 }
 
 pub fn dimensions_text(size: Dimensions) -> Text { "{size.width}x{size.height}" }
@@ -81,9 +82,10 @@ fn parse_crop(text: [u8]) -> Rect? {
 
 // Any row that has a recipe's cells is accepted, and is read as that recipe and no other.
 pub proof fn cells_read_back(made: Recipe, header: [List<u8>], row: [List<u8>], columns: Columns) {
-  spec has_cells = every part in 0..4 {
-    cell_under(header, row, columns[part]) == made.cells()[part].bytes
-  }
+  spec has_cells = cell_under(header, row, columns[0]) == made.cells().0.bytes
+    and cell_under(header, row, columns[1]) == made.cells().1.bytes
+    and cell_under(header, row, columns[2]) == made.cells().2.bytes
+    and cell_under(header, row, columns[3]) == made.cells().3.bytes
 
   claim if has_cells { is_good(header, row, columns) }
   claim every other: Recipe {

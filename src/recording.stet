@@ -80,7 +80,8 @@ fn with_record(header: [Text], row: [Text], record: Recipe?) -> List<Text> {
   var cells = copy row
   cells.grow_to(header.size, "")
   if record is some(made) {
-    texts = made.cells()
+    (cut, flip, turn, size) = made.cells()
+    texts = [cut, flip, turn, size]
     for at, name in header {
       if record_columns.find(name) is some(part) { cells[at] = texts[part] }
     }
@@ -97,10 +98,10 @@ spec fn new_header(header: [List<u8>]) -> [List<u8>] {
 
 spec fn new_cell(column: [u8], before: [u8], record: Recipe?) -> [u8] {
   made = record else return before
-  if column == "made_crop" { return made.cells()[0].bytes }
-  if column == "made_flip" { return made.cells()[1].bytes }
-  if column == "made_turn" { return made.cells()[2].bytes }
-  if column == "made_size" { return made.cells()[3].bytes }
+  if column == "made_crop" { return made.cells().0.bytes }
+  if column == "made_flip" { return made.cells().1.bytes }
+  if column == "made_turn" { return made.cells().2.bytes }
+  if column == "made_size" { return made.cells().3.bytes }
   before
 }
 

@@ -29,9 +29,13 @@ fn Draw.named_cells(self, has_records: Bool) -> List<(Text, Text)> {
 
   for column in ["mark_x", "mark_y"] { cells.push((column, "-0")) }
   if has_records {
-    for part, column in record_columns {
-      cells.push((column, if @before is some(made) { made.cells()[part] } else { "" }))
-    }
+    (cut, flip, turn, size) = @before?.cells() else ("", "", "", "")
+    cells.extend([
+      ("made_crop", cut),
+      ("made_flip", flip),
+      ("made_turn", turn),
+      ("made_size", size),
+    ])
   }
 
   cells

@@ -46,7 +46,7 @@ fn crops_row(thumbnail: Thumbnail) -> [Text; 6] {
   )
 
   proof flip_and_turn_give_any_window(thumbnail)
-  [cut, flip, turn, size] = thumbnail.recipe().cells()
+  (cut, flip, turn, size) = thumbnail.recipe().cells()
   [thumbnail.name, cut, flip, turn, size, "{loss.of(thumbnail.picture, thumbnail.crop).percent()}"]
 }
 
@@ -56,7 +56,7 @@ proof fn flip_and_turn_give_any_window(thumbnail: Thumbnail) {
   spec cells = thumbnail.recipe().cells()
   claim every window: Rect {
     if photo.upright().holds(window) {
-      gives_window(photo, photo.to_stored(window), cells[1], cells[2], window)
+      gives_window(photo, photo.to_stored(window), cells.1, cells.2, window)
     }
   }
 }
@@ -130,13 +130,10 @@ pub fn batch(chosen: [Comparison]) -> Text {
 
 fn batch_row(comparison: Comparison) -> [Text; 6] {
   claim result[0] == "{comparison.row}"
-  claim every part in 0..4 {
-    result[part + 2] == comparison.thumbnail.recipe().cells()[part]
-  }
-
+  claim (result[2], result[3], result[4], result[5]) == comparison.thumbnail.recipe().cells()
   claim every i in 0..5 { result[i + 1] == crops_row(comparison.thumbnail)[i] }
 
-  [cut, flip, turn, size] = comparison.thumbnail.recipe().cells()
+  (cut, flip, turn, size) = comparison.thumbnail.recipe().cells()
   ["{comparison.row}", comparison.thumbnail.name, cut, flip, turn, size]
 }
 
