@@ -16,10 +16,21 @@ const stale_header: [Text; 6] = [
 ]
 
 // Returns the header, and then a line for each item.
-fn csv_text<T>(header: [Text], items: [T], row_of: fn(T) -> [Text; 6]) -> Text {
+fn csv_text<T>(header: [Text], items: [T], row_of: pure fn(T) -> [Text; 6]) -> Text {
+  claim result == csv_line(header) + items.flat_map(each => csv_line(row_of(each)))
+
   var out = csv.Writer.for_programs(',', line_ending: :lf)
   out.write_row(header)
-  for item in items { out.write_row(row_of(item)) }
+  for at, item in items {
+    // These spare the prover a long search.
+    invariant not out.escapes_formulas() and out.separator_byte() == ',' and out.row_ending() == :lf
+    invariant out.is_between_rows()
+    invariant out.pending_text()
+      == csv_line(header) + items[..at].flat_map(each => csv_line(row_of(each)))
+
+    out.write_row(row_of(item))
+  }
+
   out.take_text()
 }
 
