@@ -2,6 +2,7 @@
 """Runs a large catalog, with sides up to the limit, through $PROGRAM.
 
 It checks the rules, and compares every row with a reference that calls neither Stet nor Go.
+`main`, at the end, shows what each check takes from the ones before it.
 """
 import csv
 import itertools
@@ -9,11 +10,13 @@ import os
 import random
 import re
 import subprocess
+from collections import namedtuple
 from fractions import Fraction
 
 ROWS = 200_000
 MAX_SIDE = 2**31 - 1
 HEADER = "name,width,height,orientation,mark_x,mark_y,mark_width,mark_height,box_width,box_height"
+COLUMNS = HEADER.split(",")
 
 # The flip and the turn that set a picture upright, for each EXIF orientation.
 TO_UPRIGHT = {
@@ -26,6 +29,9 @@ TO_UPRIGHT = {
     7: ("yes", "90"),
     8: ("no", "270"),
 }
+
+# A row's size, its old crop and its new one, as they should be printed.
+Expected = namedtuple("Expected", "size old_crop new_crop")
 
 
 def make_row(rng):
@@ -87,7 +93,6 @@ def fit(shape, bounds):
 
 
 def reference(row):
-    """Returns a row's size, its old crop and its new one, as they should be printed."""
     orientation, mark_x, mark_y, mark_width, mark_height, *box = row[2:]
     across, down = upright = row[:2] if orientation <= 4 else row[1::-1]
     size = box if box[0] <= across and box[1] <= down else fit(box, upright)
@@ -100,7 +105,7 @@ def reference(row):
     y = down - top - height if orientation in (3, 4, 7, 8) else top
     form = "{0}x{1}+{2}+{3}" if orientation <= 4 else "{1}x{0}+{3}+{2}"
     old_crop, new_crop = form.format(width, height, left, top), form.format(width, height, x, y)
-    return f"{size[0]}x{size[1]}", old_crop, new_crop
+    return Expected(f"{size[0]}x{size[1]}", old_crop, new_crop)
 
 
 def on_block(row, crop_text, block):
@@ -118,112 +123,154 @@ def percent(share):
     return f"{hundredths // 100}.{hundredths % 100:02}"
 
 
-def run(command, *options, file="catalog.csv"):
-    output = subprocess.check_output([os.environ["PROGRAM"], command, file, *options], text=True)
-    return list(csv.DictReader(output.splitlines()))
+def write_csv(path, header, rows, line_end="\n"):
+    with open(path, "w", newline="") as file:
+        writer = csv.writer(file, lineterminator=line_end)
+        writer.writerow(header)
+        writer.writerows(rows)
 
 
-rng = random.Random(1)
-catalog = [make_row(rng) for _ in range(ROWS)] + list(extreme_rows())
-expected = [reference(row) for row in catalog]
-with open("catalog.csv", "w") as file:
-    print(HEADER, file=file)
-    for index, row in enumerate(catalog):
-        print(index, *row, sep=",", file=file)
+def run(*arguments, output="output.csv"):
+    """Returns the lines that the program prints, and leaves them in the file `output`."""
+    with open(output, "w") as file:
+        subprocess.run([os.environ["PROGRAM"], *arguments], stdout=file, check=True)
+    with open(output, newline="") as file:
+        return list(csv.DictReader(file))
 
-crops = run("crops")
-assert len(crops) == len(catalog)
-for index, (row, made) in enumerate(zip(catalog, crops)):
-    lost = lost_share(row, made["crop"])
-    assert lost == 0 or not can_hold_mark(row, made["size"]), row
 
-    size, _, new_crop = expected[index]
-    cells = [str(index), new_crop, *TO_UPRIGHT[row[2]], size, percent(lost)]
-    assert list(made.values()) == cells, (row, made, cells)
+def cells_of(line):
+    return list(line.values())
 
-order = []
-stale = run("stale")
-for listed in stale:
-    index = int(listed["name"])
-    row = catalog[index]
-    assert listed["old_crop"] != listed["new_crop"] == crops[index]["crop"], row
-    lost = lost_share(row, listed["old_crop"])
-    assert lost >= lost_share(row, listed["new_crop"]), row
-    order.append((-lost, index))
 
-    size, old_crop, new_crop = expected[index]
-    cells = [str(index), size, old_crop, percent(lost), new_crop, crops[index]["lost_percent"]]
-    assert list(listed.values()) == cells, (row, listed, cells)
+def index_of(line):
+    """Each row is named after its index in the catalog."""
+    return int(line["name"])
 
-assert len(order) > ROWS // 10
-assert all(above < below for above, below in zip(order, order[1:]))
 
-# Every thumbnail whose crop has changed is listed once, and no other is.
-changed = [index for index, (_, old_crop, new_crop) in enumerate(expected) if old_crop != new_crop]
-assert sorted(index for _, index in order) == changed
+def check_crops(path, catalog, expected):
+    crops = run("crops", path)
+    assert len(crops) == len(catalog)
+    for index, (row, line) in enumerate(zip(catalog, crops)):
+        lost = lost_share(row, line["crop"])
+        assert lost == 0 or not can_hold_mark(row, line["size"]), row
 
-# A batch has the same thumbnails in the same order, with the cells that `crops` gave them.
-ranked = [index for _, index in order]
-batch = run("batch")
-assert [list(line.values()) for line in batch] == [
-    [str(index + 1), *list(crops[index].values())[:5]] for index in ranked
-]
+        size, _, new_crop = expected[index]
+        cells = [str(index), new_crop, *TO_UPRIGHT[row[2]], size, percent(lost)]
+        assert cells_of(line) == cells, (row, line, cells)
 
-gains = [
-    line
-    for line, (minus_lost, index) in zip(batch, order)
-    if lost_share(catalog[index], line["crop"]) < -minus_lost
-]
-assert 1000 < len(gains) < len(batch)
-assert run("batch", "--gains-only") == gains
-assert run("batch", "--gains-only", "--limit", "1000") == gains[:1000]
+    return crops
 
-# Once half of the batch is recorded, in any order, just the other half is listed.
-done = rng.sample(batch, len(batch) // 2)
-with open("done.csv", "w") as file:
-    writer = csv.DictWriter(file, batch[0].keys())
-    writer.writeheader()
-    writer.writerows(done)
 
-with open("recorded.csv", "w") as file:
-    command = [os.environ["PROGRAM"], "record", "catalog.csv", "done.csv"]
-    subprocess.run(command, stdout=file, check=True)
+def check_stale(path, catalog, expected, crops):
+    """Every thumbnail whose crop has changed is listed once, worst first, and no other is."""
+    stale = run("stale", path)
+    order = []
+    for line in stale:
+        index = index_of(line)
+        row = catalog[index]
+        assert line["old_crop"] != line["new_crop"] == crops[index]["crop"], row
+        lost = lost_share(row, line["old_crop"])
+        assert lost >= lost_share(row, line["new_crop"]), row
+        order.append((-lost, index))
 
-made = {line["name"] for line in done}
-assert run("stale", file="recorded.csv") == [line for line in stale if line["name"] not in made]
+        size, old_crop, new_crop = expected[index]
+        cells = [str(index), size, old_crop, percent(lost), new_crop, crops[index]["lost_percent"]]
+        assert cells_of(line) == cells, (row, line, cells)
 
-# Pinning gives all the other rows their old crops, and the same half is still listed.
-pinned = run("pin", file="recorded.csv")
-assert len(pinned) == len(catalog)
-for index, (row, line) in enumerate(zip(catalog, pinned)):
-    size, old_crop, new_crop = expected[index]
-    record = [new_crop if str(index) in made else old_crop, *TO_UPRIGHT[row[2]], size]
-    assert list(line.values()) == [str(index), *map(str, row), *record], (row, line)
+    assert len(order) > ROWS // 10
+    assert all(above < below for above, below in zip(order, order[1:]))
 
-with open("pinned.csv", "w") as file:
-    writer = csv.DictWriter(file, pinned[0].keys())
-    writer.writeheader()
-    writer.writerows(pinned)
+    changed = [index for index, each in enumerate(expected) if each.old_crop != each.new_crop]
+    assert sorted(map(index_of, stale)) == changed
+    return stale
 
-assert run("stale", file="pinned.csv") == [line for line in stale if line["name"] not in made]
 
-# Every seventh row is given a block, or an empty cell. The old crops stay where they were.
-sample = range(0, len(catalog), 7)
-blocks = {index: rng.choice(["", 8, 16, 64, rng.randint(1, 64)]) for index in sample}
-with open("blocks.csv", "w") as file:
-    print(HEADER, "jpeg_block", sep=",", file=file)
-    for index, block in blocks.items():
-        print(index, *catalog[index], block, sep=",", file=file)
+def check_batch(path, crops, stale):
+    """A batch has the same thumbnails in the same order, with the cells that `crops` gave them."""
+    batch = run("batch", path)
+    assert [cells_of(line) for line in batch] == [
+        [str(index + 1), *cells_of(crops[index])[:5]] for index in map(index_of, stale)
+    ]
+    return batch
 
-on_blocks = {index: on_block(catalog[index], expected[index][2], blocks[index]) for index in blocks}
-assert sum(crop != expected[index][2] for index, crop in on_blocks.items()) > 1000
-assert run("crops", file="blocks.csv") == [
-    {**crops[index], "crop": crop} for index, crop in on_blocks.items()
-]
 
-listed = run("stale", file="blocks.csv")
-assert sorted((int(line["name"]), line["old_crop"], line["new_crop"]) for line in listed) == [
-    (index, expected[index][1], crop)
-    for index, crop in on_blocks.items()
-    if crop != expected[index][1]
-]
+def check_gains(path, catalog, expected, batch):
+    def is_gain(line):
+        row, old_crop = catalog[index_of(line)], expected[index_of(line)].old_crop
+        return lost_share(row, line["crop"]) < lost_share(row, old_crop)
+
+    gains = list(filter(is_gain, batch))
+    assert 1000 < len(gains) < len(batch)
+    assert run("batch", path, "--gains-only") == gains
+    assert run("batch", path, "--gains-only", "--limit", "1000") == gains[:1000]
+
+
+def check_record(path, done, still_stale):
+    """Once some lines are recorded, just the others are listed. Returns the new catalog's path."""
+    write_csv("done.csv", done[0].keys(), map(cells_of, done), line_end="\r\n")
+    run("record", path, "done.csv", output="recorded.csv")
+    assert run("stale", "recorded.csv") == still_stale
+    return "recorded.csv"
+
+
+def check_pin(path, catalog, expected, remade, still_stale):
+    """Pinning gives the rows that weren't remade their old crops, and the same ones are listed."""
+    pinned = run("pin", path)
+    assert len(pinned) == len(catalog)
+    for index, (row, line) in enumerate(zip(catalog, pinned)):
+        size, old_crop, new_crop = expected[index]
+        record = [new_crop if index in remade else old_crop, *TO_UPRIGHT[row[2]], size]
+        assert cells_of(line) == [str(index), *map(str, row), *record], (row, line)
+
+    write_csv("pinned.csv", pinned[0].keys(), map(cells_of, pinned), line_end="\r\n")
+    assert run("stale", "pinned.csv") == still_stale
+
+
+def check_blocks(catalog, expected, crops, blocks):
+    """`blocks` has a cell for some of the rows. Their old crops stay where they were."""
+    rows = [(index, *catalog[index], block) for index, block in blocks.items()]
+    write_csv("blocks.csv", [*COLUMNS, "jpeg_block"], rows)
+
+    on_blocks = {
+        index: on_block(catalog[index], expected[index].new_crop, block)
+        for index, block in blocks.items()
+    }
+    assert sum(crop != expected[index].new_crop for index, crop in on_blocks.items()) > 1000
+    assert run("crops", "blocks.csv") == [
+        {**crops[index], "crop": crop} for index, crop in on_blocks.items()
+    ]
+
+    stale = run("stale", "blocks.csv")
+    assert sorted((index_of(line), line["old_crop"], line["new_crop"]) for line in stale) == [
+        (index, expected[index].old_crop, crop)
+        for index, crop in on_blocks.items()
+        if crop != expected[index].old_crop
+    ]
+
+
+def main():
+    rng = random.Random(1)
+    catalog = [make_row(rng) for _ in range(ROWS)] + list(extreme_rows())
+    expected = [reference(row) for row in catalog]
+    path = "catalog.csv"
+    write_csv(path, COLUMNS, [(index, *row) for index, row in enumerate(catalog)])
+
+    crops = check_crops(path, catalog, expected)
+    stale = check_stale(path, catalog, expected, crops)
+    batch = check_batch(path, crops, stale)
+    check_gains(path, catalog, expected, batch)
+
+    # Half of the batch is made again, in any order.
+    done = rng.sample(batch, len(batch) // 2)
+    remade = set(map(index_of, done))
+    still_stale = [line for line in stale if index_of(line) not in remade]
+    recorded_path = check_record(path, done, still_stale)
+    check_pin(recorded_path, catalog, expected, remade, still_stale)
+
+    # Every seventh row is given a block, or an empty cell.
+    sample = range(0, len(catalog), 7)
+    blocks = {index: rng.choice(["", 8, 16, 64, rng.randint(1, 64)]) for index in sample}
+    check_blocks(catalog, expected, crops, blocks)
+
+
+main()
