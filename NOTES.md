@@ -48,8 +48,6 @@ SPEC.md and README.md don't give these.
 ### The commands
 - `--limit` takes any number of digits, with or without a `+`. So `2.0` is a wrong command.
 - DONE needs its header even if it has no lines.
-- `record` finds a line's row by its number. The name only checks that, so it can't notice that two
-  rows of the same name have changed places.
 - `record` doesn't compare a line with today's crop, or with the picture. `stale` does that later.
 - `record` and `pin` drop blank lines and a byte-order mark, since they aren't cells.
 

@@ -37,7 +37,7 @@ name,size,old_crop,old_lost_percent,new_crop,new_lost_percent
 ann.jpg,600x200,1000x3000+150+0,100.00,1000x3000+2850+0,0.00
 END
 
-# The whole round, as in README.md.
+# The whole round, with a pipe in place of DONE.
 expect_exit 0 "$PROGRAM" batch photos.csv --limit 1 --gains-only
 diff - out <<END
 row,name,crop,flip,turn,size
