@@ -64,7 +64,8 @@ fn parse_catalog(bytes: [u8]) -> List<Entry> {
   catalog.parse(bytes) catch e { fail Failure.invalid_catalog(e.message) }
 }
 
-// The file's bytes are freed before any thumbnail is planned, which `pin` can't do.
+// This frees the file's bytes before it plans any thumbnail. `pin` needs them, so it can't use
+// this.
 fn read_thumbnails(file: cli.FileOrDash) -> List<Thumbnail> {
   claim if succeeds { is_whole_catalog(result, file) }
   claim if catalog.parse failed _ { fails :invalid_catalog(_) }
